@@ -12,3 +12,25 @@ pub fn Berth.touches(self, other: Berth) -> Bool {
 
   @lane == other.lane and (@column - other.column).abs() == 1
 }
+
+// How many beats it takes to row from one berth to the other, if nothing is in the way.
+pub fn Berth.strokes_to(self, other: Berth) -> Int {
+  max((@column - other.column).abs(), (@lane - other.lane).abs())
+}
+
+pub const all_berths: List<Berth> =
+  List.filled_by(columns * lanes, n => Berth { column: n / lanes, lane: n % lanes })
+
+// The berth's position in `all_berths`.
+pub fn Berth.number(self) -> Int { @column * lanes + @lane }
+
+pub fn Berth.neighbors(self) -> List<Berth> {
+  var found = List<Berth>()
+  for column in max(@column - 1, 0)..min(@column + 2, columns) {
+    for lane in max(@lane - 1, 0)..min(@lane + 2, lanes) {
+      if column != @column or lane != @lane { found.push(Berth { column, lane }) }
+    }
+  }
+
+  found
+}
