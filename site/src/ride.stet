@@ -1,0 +1,89 @@
+// The camera. It's always on one thing, and leaves it only for another that's in the same hands.
+import ./cast { Person }
+import ./chains { Hop, leads }
+import ./clock { Direction, Time, beat_at, middle_of }
+import ./morning { Beat, Morning }
+import ./things { Thing }
+
+pub type Ride {
+  pub readonly morning: Frozen<Morning>,
+  pub readonly thing: Thing,
+  pub readonly time: Time,
+  // The journey so far is where it began, and the hops since then.
+  first_thing: Thing,
+  first_time: Time,
+  hops: List<Hop>,
+}
+  claim leads(@morning.value, @first_thing, @hops, @thing)
+
+pub fn Ride.new(take morning: Frozen<Morning>, thing: Thing, time: Time) -> Ride {
+  Ride { morning, thing, time, first_thing: thing, first_time: time, hops: [] }
+}
+
+pub fn Ride.seek(edit self, time: Time) {
+  claim identical(self, Ride { ..old self, time })
+
+  @time = time
+}
+
+// Who holds the thing that the camera is on.
+pub fn Ride.holder(self) -> Person {
+  beat = beat_at(@time)
+  if @time < middle_of(beat) { @morning.giver(beat, @thing) } else { @morning.taker(beat, @thing) }
+}
+
+// The beat, if the thing is passing from hand to hand at this moment.
+pub fn Ride.handover(self) -> Beat? {
+  beat = beat_at(@time)
+  if clock.hands_are_joined(@time) and @morning.changes_hands(beat, @thing) { beat } else { none }
+}
+
+pub fn Ride.within_reach(self) -> List<Thing> {
+  claim every other: Thing { result.has(other) == @is_meeting(other) }
+
+  if clock.hands_are_joined(@time) { @morning.met_by(beat_at(@time), @thing) } else { [] }
+}
+
+pub fn Ride.is_meeting(self, other: Thing) -> Bool {
+  clock.hands_are_joined(@time) and @morning.meet(beat_at(@time), @thing, other)
+}
+
+// Returns false, and stays put, unless the two things are meeting at this moment.
+pub fn Ride.hop(edit self, onto: Thing) -> Bool {
+  claim result == old @is_meeting(onto)
+  claim if result { @thing == onto } else { identical(self, old self) }
+  claim identical(@morning, old @morning) and @time == old @time
+
+  // The camera never jumps over open water. The two things are in one boat, or in two that touch.
+  spec now = (old @morning).after(beat_at(old @time))
+  spec from = now.holder(old @thing)
+  spec to = now.holder(onto)
+  claim if result { from == to or now.berth(from).touches(now.berth(to)) }
+
+  if not @is_meeting(onto) { return false }
+  @hops.push(Hop { beat: beat_at(@time), from: @thing, onto })
+  @thing = onto
+  true
+}
+
+// The thing's next handover in that direction, or else that end of the morning.
+pub fn Ride.next_stop(self, direction: Direction) -> Time {
+  stops = @morning.handovers(@thing).map(middle_of)
+  match direction {
+    :backward => stops.last_where(stop => stop < @time) else 0
+    :forward => stops.first_where(stop => stop > @time) else clock.closing
+  }
+}
+
+// The part of a journey that's spent on one thing. It may run backward.
+pub data Leg { thing: Thing, from: Time, to: Time }
+
+pub fn Ride.legs(self) -> List<Leg> {
+  var legs = List<Leg>(), from: Time = @first_time
+  for hop in @hops {
+    legs.push(Leg { thing: hop.from, from, to: middle_of(hop.beat) })
+    from = middle_of(hop.beat)
+  }
+
+  legs + [Leg { thing: @thing, from, to: @time }]
+}
