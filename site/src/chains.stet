@@ -104,3 +104,11 @@ proof fn stays_among(morning: Morning, group: [Thing], from: Thing, hops: [Hop],
     stays_among(morning, group, from, hops[..hops.size - 1], last.from)
   }
 }
+
+// A chain can be lengthened at its start, as well as at its end.
+pub proof fn lead_in(morning: Morning, first: Hop, hops: [Hop], to: Thing) {
+  require morning.meet(first.beat, first.from, first.onto) and leads(morning, first.onto, hops, to)
+  claim leads(morning, first.from, [first] + hops, to)
+
+  if hops.last() is some(last) { lead_in(morning, first, hops[..hops.size - 1], last.from) }
+}

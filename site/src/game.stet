@@ -1,0 +1,64 @@
+// A morning in play: the camera, and the quest that it's on.
+import ./chains { Hop, find_chain, leads }
+import ./clock { Time, beat_at }
+import ./quests { Quest, Theme }
+import ./ride { Ride }
+import ./things { Thing }
+
+pub type Game { pub readonly ride: Ride, pub readonly quest: Quest?, pub readonly way: List<Hop> }
+  // However far the camera strays, `way` is a chain of meetings from it to the quest's thing.
+  claim if @quest is some(quest) { leads(@ride.morning.value, @ride.thing, @way, quest.thing) }
+
+pub fn Game.new(take ride: Ride) -> Game { Game { ride, quest: none, way: [] } }
+
+pub fn Game.seek(edit self, time: Time) {
+  claim @ride.time == time and @ride.thing == old @ride.thing
+  claim identical(@ride.morning, old @ride.morning)
+
+  @ride.seek(time)
+}
+
+// Running the clock to any other time, and then back again, changes nothing at all.
+pub fn rewinds_exactly(game: Game, elsewhere: Time) -> ProofOnly<Bool> {
+  claim result
+
+  var rewound = copy game
+  rewound.seek(elsewhere)
+  rewound.seek(game.ride.time)
+  proof_only(identical(rewound, game))
+}
+
+pub fn Game.hop(edit self, onto: Thing) {
+  claim @ride.thing == if old @ride.is_meeting(onto) { onto } else { old @ride.thing }
+  claim identical(@ride.morning, old @ride.morning) and @quest == old @quest
+
+  back = Hop { beat: beat_at(@ride.time), from: onto, onto: @ride.thing }
+  if not @ride.hop(onto) { return }
+  quest = @quest else return
+
+  // A hop can be undone, so the old way with one hop back in front of it is still a way.
+  proof chains.lead_in(@ride.morning.value, back, @way, quest.thing)
+  @way.insert(0, back)
+  prove leads(@ride.morning.value, onto, @way, quest.thing)
+
+  // There may be a shorter one.
+  @way = way_to(@ride, quest.thing)
+}
+
+// Begins a new journey from where the camera is, with a quest if there's one that it can reach.
+pub fn Game.set_quest(edit self, themes: [Theme], stale: [Thing]) {
+  claim @ride.thing == old @ride.thing and @ride.time == old @ride.time
+  claim identical(@ride.morning, old @ride.morning)
+
+  @ride = Ride(@ride.morning, @ride.thing, @ride.time)
+  @quest = quests.choose(@ride, themes, stale)
+  @way = if @quest is some(quest) { way_to(@ride, quest.thing) } else { [] }
+}
+
+fn way_to(ride: Ride, thing: Thing) -> List<Hop> {
+  proved require quests.is_reachable(ride, thing)
+  claim leads(ride.morning.value, ride.thing, result, thing)
+
+  find_chain(ride.morning.value, ride.thing, thing, beat_at(ride.time))
+    else panic("find_chain is proved to find a chain whenever there is one")
+}

@@ -1,0 +1,90 @@
+// A quest asks where one thing came from, or where it ends up. It's answered by getting onto that
+// thing, and riding it to that end of its morning.
+import ./cast { Person }
+import ./chains { Hop, find_chain, leads }
+import ./clock { Direction, beat_at, middle_of }
+import ./morning { Beat, Morning, beats }
+import ./ride { Ride }
+import ./things { Thing }
+
+// A morning has one quest on each theme, in this order. `hops` is how far off it should be.
+pub table Theme | question: Str                  | direction: Direction | hops: Int {
+  garnish       | "Who grew the garnish?"        | :backward            | 1
+  coin          | "Where does the money go?"     | :forward             | 1
+  truth         | "What really happened?"        | :backward            | 2
+  potter        | "Who made the bowl?"           | :backward            | 2
+  flower        | "Who keeps the lotus?"         | :forward             | 2
+  tall_tale     | "How tall does the tale grow?" | :forward             | 3
+}
+
+fn Theme.suits(self, morning: Morning, thing: Thing) -> Bool {
+  handovers = morning.handovers(thing).size
+  match self {
+    // It's only a garnish once it has passed a grocer and a cook, and gone into a bowl.
+    :garnish => thing.kind.is_garnish() and handovers >= 3
+    :coin => thing.kind == :coin and handovers >= 2
+    :truth | :tall_tale => thing.kind == :rumor and handovers >= 3
+    :potter => thing.kind == :bowl and handovers >= 2
+    :flower => thing.kind == :flower and handovers >= 2
+  }
+}
+
+// `clue` is a meeting at which the thing can be boarded, and `par` is the fewest hops to get there.
+pub data Quest { theme: Theme, thing: Thing, clue: Hop, par: Int }
+
+// A quest on the first of these themes that has one. Things that are `stale` are a last resort.
+pub fn choose(ride: Ride, themes: [Theme], stale: [Thing]) -> Quest? {
+  claim if result is some(quest) {
+    is_reachable(ride, quest.thing) and quest.thing != ride.thing
+  }
+
+  for theme in themes {
+    quests = Thing.all.filter_map(thing => quest_for(ride, theme, thing))
+    best = quests.min_by(
+      quest => (
+        stale.has(quest.thing),
+        quest.is_given_away(ride.morning.value),
+        (quest.par - theme.hops).abs(),
+        (quest.clue.beat - beat_at(ride.time)).abs(),
+      )
+    )
+    if best is not none { return best }
+  }
+
+  none
+}
+
+pub spec fn is_reachable(ride: Ride, thing: Thing) -> Bool {
+  any hops: List<Hop> { leads(ride.morning.value, ride.thing, hops, thing) }
+}
+
+fn quest_for(ride: Ride, theme: Theme, thing: Thing) -> Quest? {
+  claim if result is some(quest) {
+    is_reachable(ride, quest.thing) and quest.thing != ride.thing
+  }
+
+  if not theme.suits(ride.morning.value, thing) { return none }
+  chain = try find_chain(ride.morning.value, ride.thing, thing, beat_at(ride.time))
+  Quest { theme, thing, clue: try chain.last(), par: chain.size }
+}
+
+// The handover that shows the answer, which is the thing's first or its last.
+pub fn Quest.goal(self, morning: Morning) -> Beat? {
+  handovers = morning.handovers(@thing)
+  if @theme.direction == :backward { handovers.first() } else { handovers.last() }
+}
+
+fn Quest.is_given_away(self, morning: Morning) -> Bool { @goal(morning) == @clue.beat }
+
+// Who holds the thing at dawn, or at closing time.
+pub fn Quest.answer(self, morning: Morning) -> Person {
+  morning.after(if @theme.direction == :backward { 0 } else { beats }).holder(@thing)
+}
+
+// The camera is on the thing, which changes hands no more between here and that end of the morning.
+pub fn Quest.is_answered(self, ride: Ride) -> Bool {
+  ride.thing == @thing and ride.morning.handovers(@thing).all(beat => match @theme.direction {
+    :backward => ride.time <= middle_of(beat)
+    :forward => ride.time >= middle_of(beat)
+  })
+}
