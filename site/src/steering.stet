@@ -45,13 +45,15 @@ fn strokes_around(moored: [Berth], target: Berth) -> List<Int> {
   strokes
 }
 
-// Nobody may be in the berth, or bound for it, or cutting across the way there.
+// Nobody may be in the berth, or bound for it, or cutting across the way there. Nor may two boats
+// travel prow to prow, since the one behind may be going faster.
 fn is_clear(start: [Berth], end: [Berth], here: Berth, there: Berth) -> Bool {
   for other, from in start {
     to = end[other]
     crosses = from.column + to.column == here.column + there.column
       and from.lane + to.lane == here.lane + there.lane
-    if from == there or to == there or crosses { return false }
+    tailgates = from.touches(here) and to.touches(there)
+    if from == there or to == there or crosses or tailgates { return false }
   }
 
   true
