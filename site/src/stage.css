@@ -19,3 +19,8 @@
   stroke: #ffe066;
   stroke-width: 2.5;
 }
+
+.dawn-light {
+  fill: #e8746a;
+  pointer-events: none;
+}

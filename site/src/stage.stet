@@ -1,5 +1,8 @@
 // The view from the camera.
+import ./art/bank { Bank }
 import ./art/boat { Sampan }
+import ./art/sky { Sky, daylight }
+import ./art/water { Water }
 import ./art/thing { Picture }
 import ./geometry { Point }
 import ./ride { Ride }
@@ -19,6 +22,9 @@ pub view Stage(ride: Ride) {
       class="camera"
       transform="scale({@seen.zoom.to_fixed(4)}) translate({(Point {} - @seen.focus).pair()})"
     >
+      <Sky time={ride.time} across={@seen.focus.x}/>
+      <Water time={ride.time}/>
+      <Bank/>
       for boat in @seen.boats {
         <g class="boat" data-person={boat.person.name} transform="translate({boat.at.pair()})">
           <Sampan boat={boat} time={ride.time}/>
@@ -28,6 +34,14 @@ pub view Stage(ride: Ride) {
       <circle class="halo" transform="translate({@seen.focus.pair()})" r="22"/>
       for prop in @seen.passing { <Placed prop={prop}/> }
     </g>
+    <rect
+      class="dawn-light"
+      x="-500"
+      y="-340"
+      width="1000"
+      height="640"
+      opacity={max(0.2 - 0.5 * daylight(ride.time), 0.0).to_fixed(3)}
+    />
   </svg>
 }
 
