@@ -1,3 +1,58 @@
 @import "stet/look";
 
-@palette { color: #c4452d; gray: warm }
+@palette { color: #b93f28; gray: warm }
+
+:root {
+  --font-heading: "Iowan Old Style", "Palatino Linotype", Palatino, Georgia, "Liberation Serif", serif;
+  --paper: #fff9ea;
+  --kraft: #f3e4c3;
+  --ink: #3b2417;
+  --faded-ink: #735a44;
+  --gold: #f5c02c;
+  --canal: #24796f;
+  --chili: #b93f28;
+}
+
+.market {
+  display: grid;
+  grid-template:
+    "stage masthead" auto
+    "stage notebook" minmax(0, 1fr)
+    "dock notebook" auto
+    / minmax(0, 1fr) 340px;
+  height: 100dvh;
+  min-height: 520px;
+  background: var(--kraft);
+  color: var(--ink);
+}
+
+.masthead {
+  grid-area: masthead;
+  display: flex;
+  align-items: center;
+  justify-content: space-between;
+  padding: 12px 12px 8px 18px;
+}
+
+.masthead h1 {
+  margin: 0;
+  font-size: 1.45rem;
+}
+
+.masthead em {
+  color: var(--chili);
+}
+
+.thing-badge {
+  flex: none;
+  width: var(--badge-size, 26px);
+  height: var(--badge-size, 26px);
+}
+
+@media (width < 860px) {
+  .market {
+    grid-template: "masthead" auto "stage" max(40svh, 260px) "dock" auto "notebook" 1fr / minmax(0, 1fr);
+    height: auto;
+    min-height: 100dvh;
+  }
+}

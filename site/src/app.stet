@@ -1,21 +1,13 @@
-import ./clock
-import ./market
-import ./ride { Ride }
+import widgets/tooltips
+import ./dock { Dock }
+import ./play
 import ./stage { Stage }
 
-var camera = Ride(Frozen.of(market.simulate(1)), :red_bowl, 0)
-
 view Page() {
-  <main>
-    <Stage ride={@camera}/>
-    <input
-      type="range"
-      aria-label="Time"
-      min="0"
-      max={clock.closing}
-      step={clock.ticks_per_minute}
-      value={@camera.time}
-      on.input={@camera.seek(value)}
-    />
+  <main class="market light">
+    <header class="masthead"><h1>"Follow the " <em>"Noodle Bowl"</em></h1></header>
+    <Stage ride={play.camera} is_gliding={play.glide.running} on.hop={play.hop(value)}/>
+    <Dock/>
+    <tooltips.Tooltips/>
   </main>
 }

@@ -1,8 +1,99 @@
-import test_tabs { css, open_tab }
+// These tests ride through the first morning. In it, Mae Noi serves Heng the red bowl at 6:19. Its
+// lime came from Fon at 6:03, by way of Auntie Dao at 6:15.
+import test_tabs { BrowserTab, css, wait }
+import ./cast { Person }
+import ./things { Thing }
+import ./visitor { go_to, open_market, ride, shown }
 
 with test_tabs
 
-test "every boat and every thing is drawn" {
-  tab = open_tab("/")
+test "the morning opens on the first bowl of noodles, as it's served" {
+  tab = open_market()
+  expect shown(tab, ".clock") == "6:19"
+  expect shown(tab, ".riding h2") == "Riding the red bowl"
+  expect shown(tab, ".riding p") == "Mae Noi hands it to Heng."
+  expect shown(tab, ".speech") == "Careful, it's hot!"
+  expect shown(tab, ".hop") == "plump lime | rosy coin"
   expect tab.count(css(".boat")) == 16 and tab.count(css(".thing")) == 40
+}
+
+test "Forward and Rewind stop at each handover, and then at the end of the morning" {
+  tab = open_market()
+  ride(tab, "Forward")
+  expect shown(tab, ".clock, .riding p") == "6:37 | Heng hands it to Tam."
+  ride(tab, "Rewind")
+  ride(tab, "Rewind")
+  expect shown(tab, ".clock, .riding p") == "6:07 | Old Kiet hands it to Mae Noi."
+  ride(tab, "Rewind")
+  expect shown(tab, ".clock, .riding p") == "6:00 | It's with Old Kiet, the potter."
+  expect tab.is_disabled("Rewind") and tab.is_visible("Nothing to hop onto here.")
+}
+
+test "after a hop, the timeline has the new thing's handovers" {
+  tab = open_market()
+  tab.click("Hop onto the plump lime")
+  expect tab.count(css(".mark")) == 3
+  expect tab.attribute("Go to 6:19", "data-tip") == "6:19: meets the red bowl, the rosy coin"
+  ride(tab, "Go to 6:15")
+  expect shown(tab, ".clock, .riding p") == "6:15 | Auntie Dao hands it to Mae Noi."
+}
+
+test "a click in the picture hops onto a thing only if it's in the same hands" {
+  tab = open_market()
+  tab.click(css("[data-thing=rosy_coin]"))
+  expect shown(tab, ".riding h2") == "Riding the rosy coin"
+  tab.click(css("[data-thing=red_bowl]"))
+
+  // The blue bowl changes hands at 6:07 too, but between two other boats.
+  go_to(tab, "6:07")
+  tab.click(css("[data-thing=blue_bowl]"))
+  expect shown(tab, ".riding h2") == "Riding the red bowl"
+}
+
+test "Pause, the slider and a hop each stop the clock" {
+  tab = open_market()
+  tab.click("Forward")
+  match each(0..3) {
+    0 => tab.click("Pause")
+    1 => go_to(tab, "6:18")
+    else => tab.click("Hop onto the rosy coin")
+  }
+
+  stopped_at = shown(tab, ".clock")
+  wait(3s)
+  expect shown(tab, ".clock") == stopped_at and tab.is_visible("Forward")
+}
+
+test "Rewind turns a running clock round" {
+  tab = open_market()
+  tab.click("Forward")
+  wait(2s)
+  expect shown(tab, ".clock") != "6:19"
+  ride(tab, "Rewind")
+  expect shown(tab, ".clock") == "6:19"
+}
+
+test "a bowl has noodles in it from when it's served until they're eaten" {
+  tab = open_market()
+  for (time, helpings) in [("6:07", 0), ("6:19", 1), ("6:25", 1), ("6:37", 0), ("7:03", 1)] {
+    go_to(tab, time)
+    expect tab.count(css("[data-thing=red_bowl] .noodles")) == helpings
+  }
+}
+
+fn placements(tab: BrowserTab) -> List<Text> {
+  boats = Person.all.map(person => "[data-person={person.name}]")
+  props = Thing.all.map(thing => "[data-thing={thing.name}]")
+  (boats + props + [".camera"]).map(
+    it => tab.attribute(css(it), "transform") else panic("it isn't placed")
+  )
+}
+
+test "rewinding puts every boat and every thing back exactly where it was" {
+  tab = open_market()
+  before = placements(tab)
+  ride(tab, "Forward")
+  expect placements(tab) != before
+  ride(tab, "Rewind")
+  expect placements(tab) == before
 }

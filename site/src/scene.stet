@@ -27,9 +27,12 @@ pub fn Scene.new(ride: Ride) -> Scene {
     boats: Person.all.map(person => boat(morning, person, time)).sorted_by(it => it.at.y),
     passing: passing.map(thing => prop(morning, thing, time)),
     focus: position(morning, ride.thing, time),
-    zoom: 1.05 + 0.6 * closeness(ride),
+    zoom: 1.0 + 0.4 * closeness(ride),
   }
 }
+
+// The camera tilts up from its thing, to keep the far bank in the picture.
+pub fn Scene.center(self) -> Point { Point { x: @focus.x, y: 0.55 * @focus.y - 20.0 } }
 
 // This is 1 while the camera's thing changes hands, and falls to 0 two beats away.
 pub fn closeness(ride: Ride) -> F64 {

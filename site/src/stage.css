@@ -1,26 +1,77 @@
 .stage {
-  display: block;
-  width: 100%;
-  height: 100%;
+  grid-area: stage;
+  position: relative;
+  overflow: hidden;
   background: #3f9c92;
   user-select: none;
 }
 
-.stage :global(.boat-name) {
-  fill: #ffeecb;
-  font: 700 10px var(--font-heading);
-  letter-spacing: 0.04em;
+svg {
+  position: absolute;
+  width: 100%;
+  height: 100%;
+}
+
+.stage :global(text) {
   text-anchor: middle;
   text-rendering: geometricPrecision;
 }
 
+.stage :global(.boat-name) {
+  fill: #ffeecb;
+  font: 700 11px var(--font-heading);
+  letter-spacing: 0.04em;
+}
+
+.gliding .camera,
+.gliding .halo {
+  transition: transform 0.3s ease-out;
+}
+
 .halo {
-  fill: #fff6c833;
-  stroke: #ffe066;
-  stroke-width: 2.5;
+  fill: #fff6c840;
+  stroke: #ffd83d;
+  stroke-width: 3;
+}
+
+.in-reach {
+  cursor: pointer;
+}
+
+.target {
+  fill: #fff5;
+  stroke: #fff;
+  stroke-width: 1.5;
+  stroke-dasharray: 4 3;
+}
+
+.in-reach:hover .target {
+  fill: #fff;
+}
+
+.speech {
+  fill: var(--paper);
+  pointer-events: none;
+}
+
+.speech text {
+  fill: var(--ink);
+  font: italic 14px var(--font-heading);
 }
 
 .dawn-light {
-  fill: #e8746a;
+  fill: #ff9a4a;
   pointer-events: none;
+}
+
+.clock {
+  position: absolute;
+  inset: 14px auto auto 14px;
+  margin: 0;
+  padding: 2px 14px;
+  border-radius: 99px;
+  background: var(--paper);
+  box-shadow: 0 2px 8px #0003;
+  font: 700 1.5rem var(--font-heading);
+  font-variant-numeric: lining-nums tabular-nums;
 }

@@ -2,51 +2,87 @@
 import ./art/bank { Bank }
 import ./art/boat { Sampan }
 import ./art/sky { Sky, daylight }
-import ./art/water { Water }
 import ./art/thing { Picture }
+import ./art/water { Water }
+import ./clock
 import ./geometry { Point }
 import ./ride { Ride }
 import ./scene { Prop, Scene }
+import ./things { Thing }
+import ./words
 
-pub view Stage(ride: Ride) {
+pub view Stage(ride: Ride, is_gliding: Bool, on.hop: Thing) {
   live seen = Scene(ride)
 
-  <svg
-    class="stage"
-    viewBox="-500 -340 1000 640"
-    preserveAspectRatio="xMidYMid slice"
-    role="img"
-    aria-label="The market, as seen from the {ride.thing.title}"
-  >
-    <g
-      class="camera"
-      transform="scale({@seen.zoom.to_fixed(4)}) translate({(Point {} - @seen.focus).pair()})"
+  <div class="stage" class.gliding={is_gliding}>
+    <svg
+      viewBox="-660 -300 1320 600"
+      preserveAspectRatio="xMidYMid slice"
+      role="img"
+      aria-label="The market, as seen from the {ride.thing.title}"
     >
-      <Sky time={ride.time} across={@seen.focus.x}/>
-      <Water time={ride.time}/>
-      <Bank/>
-      for boat in @seen.boats {
-        <g class="boat" data-person={boat.person.name} transform="translate({boat.at.pair()})">
-          <Sampan boat={boat} time={ride.time}/>
-        </g>
-        for prop in boat.cargo { <Placed prop={prop}/> }
-      }
-      <circle class="halo" transform="translate({@seen.focus.pair()})" r="22"/>
-      for prop in @seen.passing { <Placed prop={prop}/> }
-    </g>
-    <rect
-      class="dawn-light"
-      x="-500"
-      y="-340"
-      width="1000"
-      height="640"
-      opacity={max(0.2 - 0.5 * daylight(ride.time), 0.0).to_fixed(3)}
-    />
-  </svg>
+      <g
+        class="camera"
+        transform="scale({@seen.zoom.to_fixed(4)}) translate({(Point {} - @seen.center()).pair()})"
+      >
+        <Sky time={ride.time} across={@seen.focus.x}/>
+        <Water time={ride.time}/>
+        <Bank/>
+        for boat in @seen.boats {
+          <g class="boat" data-person={boat.person.name} transform="translate({boat.at.pair()})">
+            <Sampan boat={boat} time={ride.time}/>
+          </g>
+          for prop in boat.cargo { <Placed prop={prop}/> }
+        }
+        <circle class="halo" transform="translate({@seen.focus.pair()})" r="22"/>
+        for prop in @seen.passing {
+          <g on.click={on.hop(prop.thing)}>
+            <Placed prop={prop} is_in_reach={ride.is_meeting(prop.thing)}/>
+          </g>
+        }
+        <Speech ride={ride} seen={@seen}/>
+      </g>
+      <rect
+        class="dawn-light"
+        x="-660"
+        y="-300"
+        width="1320"
+        height="600"
+        opacity={max(0.13 - 0.4 * daylight(ride.time), 0.0).to_fixed(3)}
+      />
+    </svg>
+    <p class="clock">{clock.label(ride.time)}</p>
+  </div>
 }
 
-view Placed(prop: Prop) {
-  <g class="thing" data-thing={prop.thing.name} transform="translate({prop.at.pair()})">
+view Placed(prop: Prop, is_in_reach: Bool = false) {
+  <g
+    class="thing"
+    class.in-reach={is_in_reach}
+    data-thing={prop.thing.name}
+    transform="translate({prop.at.pair()})"
+  >
+    if is_in_reach { <circle class="target" r="18"/> }
     <Picture thing={prop.thing} is_full={prop.is_full}/>
+  </g>
+}
+
+view Speech(ride: Ride, seen: Scene) {
+  line = words.speech(ride) else return
+  giver = ride.morning.giver(clock.beat_at(ride.time), ride.thing)
+  boat = seen.boats.first_where(it => it.person == giver) else return
+
+  // The text is fitted to this width, so that the bubble suits it in any font.
+  width = F64(line.size) * 6.0
+
+  <g
+    class="speech"
+    transform="translate({(boat.at + Point { x: boat.reach * 62.0, y: -152.0 }).pair()})"
+  >
+    <path d="M-9 12 0 46 9 12Z"/>
+    <g transform="translate({boat.reach * width / 4.0} 0)">
+      <rect x={-width / 2.0 - 14.0} y="-15" width={width + 28.0} height="30" rx="15"/>
+      <text y="4.5" textLength={width} lengthAdjust="spacingAndGlyphs">{line}</text>
+    </g>
   </g>
 }

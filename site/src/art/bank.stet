@@ -10,10 +10,10 @@ type Landmark =
 
 // There's one for each column of the canal, and three more beyond each end.
 const landmarks: List<Landmark> = [
-  :orchard, :beds, :orchard, :beds, :orchard, :house("#b9814f", "#a98b4a"), :shop("#3d8a55"),
+  :beds, :orchard, :beds, :orchard, :beds, :orchard, :house("#b9814f", "#a98b4a"), :shop("#3d8a55"),
   :house("#5f9ea8", "#b5482f"), :shop("#e2a12f"), :house("#a8693e", "#6f4a3a"), :shop("#d63c34"),
   :house("#e0bd73", "#b5482f"), :shop("#2f6fc1"), :house("#c98571", "#4f7a72"), :kiln,
-  :house("#a8693e", "#b5482f"), :orchard, :temple, :orchard, :beds,
+  :house("#a8693e", "#b5482f"), :orchard, :temple, :orchard, :beds, :orchard,
 ]
 
 pub view Bank() {

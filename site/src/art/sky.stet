@@ -1,5 +1,6 @@
 // The sky and the far trees, which slide by more slowly than the bank does.
 import ../clock { Time }
+import ../geometry { ease }
 
 // How far the morning has got, from 0 at dawn to 1 at closing time.
 pub fn daylight(time: Time) -> F64 { F64(time) / F64(clock.closing) }
@@ -16,14 +17,14 @@ pub view Sky(time: Time, across: F64) {
     <stop offset="0.9" stop-color="#eef7e2"/>
   </linearGradient>
   <g transform="translate({across.to_fixed(1)} 0)">
-    <rect x="-520" y="-440" width="1040" height="440" fill="url(#dawn-sky)"/>
+    <rect x="-700" y="-440" width="1400" height="440" fill="url(#dawn-sky)"/>
     <rect
-      x="-520"
+      x="-700"
       y="-440"
-      width="1040"
+      width="1400"
       height="440"
       fill="url(#day-sky)"
-      opacity={daylight(time).to_fixed(3)}
+      opacity={ease(daylight(time) * 2.2).to_fixed(3)}
     />
     <g transform="translate(170 {(-120.0 - 190.0 * daylight(time)).to_fixed(1)})" fill="#fff6d0">
       <circle r="62" opacity="0.25"/>
@@ -47,7 +48,7 @@ view Clouds() {
 }
 
 view FarTrees() {
-  for n in -3..11 {
+  for n in -3..12 {
     <path
       transform="translate({n * 240} {(n * 13).floor_mod(24)})"
       d="M0 0V-80q10-40 48-26q24-42 62-10q36-18 52 16q28-34 56-4q22 0 26 24V0Z"

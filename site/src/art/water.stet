@@ -7,7 +7,7 @@ pub view Water(time: Time) {
     <stop offset="0.25" stop-color="#47a396"/>
     <stop offset="1" stop-color="#1f6f75"/>
   </linearGradient>
-  <rect x="-520" width="4880" height="640" fill="url(#depth)"/>
+  <rect x="-720" width="5280" height="640" fill="url(#depth)"/>
   <g transform="translate({(14.0 * (F64(time) / 900.0).sin()).to_fixed(1)} 0)"><Ripples/></g>
 
   // The ducks keep to the edges, where no boat goes.
@@ -21,7 +21,7 @@ pub view Water(time: Time) {
 }
 
 view Ripples() {
-  for n in -2..18 {
+  for n in -3..19 {
     <path
       transform="translate({n * 240} {(n * 29).floor_mod(40)})"
       d="M20 44q10 4 20 0t20 0M150 88q12 4 24 0M60 140q12 5 24 0t24 0M180 190q12 5 24 0t24 0M10 236q14 5 28 0M110 290q14 6 28 0t28 0M190 350q14 6 28 0M30 390q16 6 32 0t32 0"
@@ -47,7 +47,7 @@ view Ducks() {
 }
 
 view NearBank() {
-  for n in -2..18 {
+  for n in -3..19 {
     <g transform="translate({n * 240} {(n * 17).floor_mod(30)})">
       <g transform="translate({(n * 53).floor_mod(110)} 400)" fill="#62b070">
         <path d="M20 0l22-6a27 10 0 1 0 4 9ZM76 22l-16-5a20 8 0 1 1-3 7ZM8 34l14-4a17 7 0 1 0 3 6Z"/>

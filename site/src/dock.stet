@@ -1,0 +1,62 @@
+// The controls below the picture: what the camera is on, what it can hop onto, and the clock.
+import icons { Icon }
+import ./art/thing { Badge }
+import ./clock { Direction }
+import ./play
+import ./timeline { Timeline }
+import ./words
+
+pub view Dock() {
+  <section class="dock" aria-label="Camera">
+    <div class="meeting">
+      <div class="riding" aria-live="polite">
+        <Badge thing={play.camera.thing}/>
+        <div>
+          <h2>"Riding the {play.camera.thing.title}"</h2>
+          <p>{words.whereabouts(play.camera)}</p>
+        </div>
+      </div>
+      <Hops/>
+    </div>
+    <div class="transport">
+      <Run direction={:backward}/>
+      <Timeline/>
+      <Run direction={:forward}/>
+    </div>
+  </section>
+}
+
+view Hops() {
+  live others = play.camera.within_reach()
+
+  <div class="hops" tabindex="-1">
+    <p>
+      if @others.is_empty() { "Nothing to hop onto here." } else { "Hop onto" }
+    </p>
+    for other in @others {
+      <button class="hop" aria-label="Hop onto the {other.title}" on.click={play.hop(other)}>
+        <Badge thing={other}/>
+        {other.title}
+      </button>
+    }
+  </div>
+}
+
+view Run(direction: Direction) {
+  <button
+    class="run primary"
+    disabled={play.camera.next_stop(direction) == play.camera.time}
+    on.click={play.toggle(direction)}
+  >
+    if play.heading == direction {
+      <Icon name={icons.pause}/>
+      "Pause"
+    } else if direction == :backward {
+      <Icon name={icons.rewind}/>
+      "Rewind"
+    } else {
+      "Forward"
+      <Icon name={icons.fast_forward}/>
+    }
+  </button>
+}

@@ -1,0 +1,24 @@
+// The steps that the page tests share.
+import test_tabs { BrowserTab, becomes_true, css, open_tab }
+
+pub fn open_market() -> BrowserTab {
+  tab = open_tab("/")
+  tab.set_frame_rate(10)
+  tab
+}
+
+// The text of everything that the selector matches.
+pub fn shown(tab: BrowserTab, selector: Str) -> Text { tab.texts(css(selector)).join(" | ") }
+
+// Presses a button that runs the clock, and waits until it stops.
+pub fn ride(tab: BrowserTab, button: Str) {
+  tab.click(button)
+  expect becomes_true(30s, () => not tab.is_visible("Pause"))
+}
+
+// Drags the slider to a time such as "6:19".
+pub fn go_to(tab: BrowserTab, time: Str) {
+  [hour, minute] =
+    time.split(':').list().filter_map(part => part.to_int()) else panic("that isn't a time")
+  tab.type("Time", "{((hour - 6) * 60 + minute) * 1000}")
+}
