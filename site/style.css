@@ -43,6 +43,21 @@
   color: var(--chili);
 }
 
+.note {
+  padding: 14px;
+  border-radius: 6px;
+  background: var(--paper);
+  box-shadow: 0 1px 2px #3b241730, 0 4px 12px #3b241714;
+}
+
+.eyebrow {
+  margin: 0 0 6px;
+  color: var(--faded-ink);
+  font: 700 0.72rem var(--font-sans);
+  letter-spacing: 0.08em;
+  text-transform: uppercase;
+}
+
 .thing-badge {
   flex: none;
   width: var(--badge-size, 26px);

@@ -1,5 +1,6 @@
 import widgets/tooltips
 import ./dock { Dock }
+import ./notebook { Notebook }
 import ./play
 import ./stage { Stage }
 
@@ -8,6 +9,7 @@ view Page() {
     <header class="masthead"><h1>"Follow the " <em>"Noodle Bowl"</em></h1></header>
     <Stage ride={play.camera} is_gliding={play.glide.running} on.hop={play.hop(value)}/>
     <Dock/>
+    <Notebook/>
     <tooltips.Tooltips/>
   </main>
 }

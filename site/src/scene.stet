@@ -88,7 +88,7 @@ fn prop(morning: Morning, thing: Thing, time: Time) -> Prop {
   }
 }
 
-fn position(morning: Morning, thing: Thing, time: Time) -> Point {
+pub fn position(morning: Morning, thing: Thing, time: Time) -> Point {
   (beat, phase) = (beat_at(time), phase_of(time))
   giver = afloat(morning, morning.giver(beat, thing), time)
   taker = afloat(morning, morning.taker(beat, thing), time)
@@ -122,7 +122,7 @@ fn place_in_hands(morning: Morning, beat: Beat, thing: Thing) -> Point {
 }
 
 // A bowl or a glass is filled just before it's served, and is empty by the time it's due back.
-pub fn is_full(morning: Morning, thing: Thing, beat: Beat) -> Bool {
+fn is_full(morning: Morning, thing: Thing, beat: Beat) -> Bool {
   if thing.kind is not (:bowl | :drink) { return false }
   for n, served in morning.handovers(thing) {
     deal = deals.next_deal(thing.kind, n) else continue

@@ -11,6 +11,9 @@ import ./scene { Prop, Scene }
 import ./things { Thing }
 import ./words
 
+// A boat that's further off than this is out of the picture, and isn't worth drawing.
+const sight = 820.0
+
 pub view Stage(ride: Ride, is_gliding: Bool, on.hop: Thing) {
   live seen = Scene(ride)
 
@@ -30,7 +33,7 @@ pub view Stage(ride: Ride, is_gliding: Bool, on.hop: Thing) {
         <Bank/>
         for boat in @seen.boats {
           <g class="boat" data-person={boat.person.name} transform="translate({boat.at.pair()})">
-            <Sampan boat={boat} time={ride.time}/>
+            if (boat.at.x - @seen.focus.x).abs() < sight { <Sampan boat={boat} time={ride.time}/> }
           </g>
           for prop in boat.cargo { <Placed prop={prop}/> }
         }
