@@ -58,6 +58,26 @@
   text-transform: uppercase;
 }
 
+/* This is the button to press next, while the way is being shown. */
+.market .hinted {
+  z-index: 1;
+  box-shadow: 0 0 0 4px var(--gold);
+  animation: beckon 0.8s ease-in-out infinite alternate;
+}
+
+@keyframes beckon {
+  to {
+    box-shadow: 0 0 0 7px #f5c02c88;
+  }
+}
+
+@media (prefers-reduced-motion: reduce) {
+  .market * {
+    animation: none !important;
+    transition: none !important;
+  }
+}
+
 .thing-badge {
   flex: none;
   width: var(--badge-size, 26px);

@@ -2,6 +2,7 @@
 import icons { Icon }
 import ./art/thing { Badge }
 import ./clock { Direction }
+import ./game { Step }
 import ./play
 import ./timeline { Timeline }
 import ./words
@@ -34,7 +35,12 @@ view Hops() {
       if @others.is_empty() { "Nothing to hop onto here." } else { "Hop onto" }
     </p>
     for other in @others {
-      <button class="hop" aria-label="Hop onto the {other.title}" on.click={play.hop(other)}>
+      <button
+        class="hop"
+        class.hinted={play.hint == Step.hop(other)}
+        aria-label="Hop onto the {other.title}"
+        on.click={play.hop(other)}
+      >
         <Badge thing={other}/>
         {other.title}
       </button>
@@ -45,6 +51,7 @@ view Hops() {
 view Run(direction: Direction) {
   <button
     class="run primary"
+    class.hinted={play.hint == Step.run(direction) and play.heading is none}
     disabled={play.camera.next_stop(direction) == play.camera.time}
     on.click={play.toggle(direction)}
   >

@@ -1,6 +1,7 @@
 // A morning in play: the camera, and the quest that it's on.
 import ./chains { Hop, find_chain, leads }
-import ./clock { Time, beat_at }
+import ./clock { Direction, Time, beat_at, middle_of }
+import ./market
 import ./quests { Quest, Theme }
 import ./ride { Ride }
 import ./things { Thing }
@@ -8,6 +9,16 @@ import ./things { Thing }
 pub type Game { pub readonly ride: Ride, pub readonly quest: Quest?, pub readonly way: List<Hop> }
   // However far the camera strays, `way` is a chain of meetings from it to the quest's thing.
   claim if @quest is some(quest) { leads(@ride.morning.value, @ride.thing, @way, quest.thing) }
+
+// A morning begins on the first bowl of noodles, just as it's being served.
+pub fn first_noodles(day: Int) -> Ride {
+  morning = market.simulate(day)
+  bowls = Thing.all.filter(thing => thing.kind == :bowl)
+  servings =
+    bowls.filter_map(bowl => morning.handovers(bowl).get(1).map(beat => (bowl, middle_of(beat))))
+  (bowl, time) = servings.min_by(serving => serving.1) else (bowls[0], 0)
+  Ride(Frozen.of(morning), bowl, time)
+}
 
 pub fn Game.new(take ride: Ride) -> Game { Game { ride, quest: none, way: [] } }
 
@@ -61,4 +72,13 @@ fn way_to(ride: Ride, thing: Thing) -> List<Hop> {
 
   find_chain(ride.morning.value, ride.thing, thing, beat_at(ride.time))
     else panic("find_chain is proved to find a chain whenever there is one")
+}
+
+// What to do next for the quest.
+pub type Step = go_to(Hop) | hop(Thing) | run(Direction)
+
+pub fn Game.next_step(self) -> Step? {
+  quest = try @quest
+  next = @way.first() else return Step.run(quest.theme.direction)
+  if @ride.is_meeting(next.onto) { Step.hop(next.onto) } else { Step.go_to(next) }
 }

@@ -6,3 +6,16 @@
   padding: 8px 16px 16px;
   overflow-y: auto;
 }
+
+.farewell {
+  display: grid;
+  gap: 8px;
+}
+
+.farewell > * {
+  margin: 0;
+}
+
+.farewell h2 {
+  font-size: 1.5rem;
+}

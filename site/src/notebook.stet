@@ -2,9 +2,30 @@
 import ./chart { Chart }
 import ./journeys
 import ./play
+import ./quest_note { QuestNote }
 
 pub view Notebook() {
-  <aside class="notebook"><Journey/></aside>
+  <aside class="notebook">
+    if play.game.quest is some(quest) { <QuestNote quest={quest}/> } else { <Farewell/> }
+    <Journey/>
+  </aside>
+}
+
+view Farewell() {
+  <section class="note farewell">
+    <p class="eyebrow">"Morning {play.day}"</p>
+    <h2>
+      if play.themes_left.is_empty() {
+        "Every question answered"
+      } else {
+        "No more quests lead from here"
+      }
+    </h2>
+    <p>
+      "Stay and drift for as long as you like. Tomorrow the same people are back, and it all goes differently."
+    </p>
+    <button class="primary" on.click={play.next_morning()}>"Come back tomorrow"</button>
+  </section>
 }
 
 view Journey() {

@@ -1,25 +1,33 @@
 // The page's state, and everything that changes it.
-import ./clock { Direction, Time, middle_of }
-import ./game { Game }
-import ./market
-import ./ride { Ride }
+import ./clock { Direction, Time }
+import ./game { Game, first_noodles }
+import ./postcards { Postcard }
+import ./quests { Theme }
 import ./things { Thing }
 import ./trip { Trip }
 
-pub var game = Game(first_noodles(1))
+pub var day = 1
+pub var game = open_morning(1)
+pub var is_guided = true
+var kept: List<Postcard> = []
 var trip: Trip? = none
 
+// The answer to the current quest stays here once it's been reached, wherever the camera goes next.
+pub var found: Postcard? = none
+
 pub live camera = @game.ride
+pub live hint = if @is_guided and @found is none { @game.next_step() } else { none }
+live today = @kept.filter(postcard => postcard.day == @day)
+
+pub live themes_left =
+  Theme.all.filter(theme => not @today.any(postcard => postcard.theme == theme))
+
 pub live heading = @trip.map(it => it.direction(@camera.time))
 
-// A morning begins on the first bowl of noodles, just as it's being served.
-fn first_noodles(day: Int) -> Ride {
-  morning = market.simulate(day)
-  bowls = Thing.all.filter(thing => thing.kind == :bowl)
-  servings =
-    bowls.filter_map(bowl => morning.handovers(bowl).get(1).map(beat => (bowl, middle_of(beat))))
-  (bowl, time) = servings.min_by(serving => serving.1) else (bowls[0], 0)
-  Ride(Frozen.of(morning), bowl, time)
+fn open_morning(number: Int) -> Game {
+  var fresh = Game(first_noodles(number))
+  fresh.set_quest(Theme.all, [])
+  fresh
 }
 
 task run_clock {
@@ -38,7 +46,17 @@ task run_clock {
   }
 }
 
-fn show(time: Time) { @game.seek(time) }
+fn show(time: Time) {
+  @game.seek(time)
+  look_for_answer()
+}
+
+fn look_for_answer() {
+  if @found is not none { return }
+  postcard = postcards.earned(@game, @day) else return
+  @kept.push(postcard)
+  @found = postcard
+}
 
 pub fn pause() { @trip = none }
 
@@ -70,6 +88,7 @@ pub fn hop(onto: Thing) {
   if not @camera.is_meeting(onto) { return }
   pause()
   @game.hop(onto)
+  look_for_answer()
   glide()
 }
 
@@ -78,4 +97,23 @@ pub action glide() {
   restart if running
 
   await sleep(350ms)
+}
+
+pub fn set_guided(wanted: Bool) { @is_guided = wanted }
+
+pub fn next_quest() {
+  @game.set_quest(@themes_left, @today.map(postcard => postcard.thing))
+  begin_quest()
+}
+
+pub fn next_morning() {
+  @day += 1
+  @game = open_morning(@day)
+  begin_quest()
+}
+
+fn begin_quest() {
+  pause()
+  @found = none
+  @is_guided = false
 }

@@ -22,3 +22,21 @@ pub fn go_to(tab: BrowserTab, time: Str) {
     time.split(':').list().filter_map(part => part.to_int()) else panic("that isn't a time")
   tab.type("Time", "{((hour - 6) * 60 + minute) * 1000}")
 }
+
+// The clock then jumps straight to each stop, which also makes for a quick test.
+pub fn open_without_motion() -> BrowserTab {
+  tab = open_market()
+  tab.set_reduced_motion(true)
+  tab
+}
+
+// Presses whichever button is lit up, until the quest is answered.
+pub fn follow_the_hints(tab: BrowserTab) {
+  if not tab.is_checked("Show the way") { tab.click("Show the way") }
+  for _ in 0..30 {
+    if tab.count(css(".solved")) == 1 { return }
+    tab.click(css(".hinted"))
+  }
+
+  panic("the hints lead nowhere")
+}
