@@ -1,4 +1,5 @@
 // The column beside the picture.
+import ./album { Album }
 import ./chart { Chart }
 import ./journeys
 import ./play
@@ -8,6 +9,7 @@ pub view Notebook() {
   <aside class="notebook">
     if play.game.quest is some(quest) { <QuestNote quest={quest}/> } else { <Farewell/> }
     <Journey/>
+    <Album/>
   </aside>
 }
 

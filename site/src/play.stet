@@ -1,32 +1,32 @@
 // The page's state, and everything that changes it.
+import storage
 import ./clock { Direction, Time }
 import ./game { Game, first_noodles }
 import ./postcards { Postcard }
-import ./quests { Theme }
+import ./scrapbook { Scrapbook }
 import ./things { Thing }
 import ./trip { Trip }
 
-pub var day = 1
-pub var game = open_morning(1)
-pub var is_guided = true
-var kept: List<Postcard> = []
+live saved = storage.slot("scrapbook", Scrapbook {})
+pub live book = @saved.value
+
+// Each tab keeps its own day, so that another tab can't change the morning under the camera.
+pub var day = @saved.value.day
+pub var game = open_morning(@saved.value, @saved.value.day)
+pub var is_guided = @saved.value.postcards.is_empty()
 var trip: Trip? = none
 
 // The answer to the current quest stays here once it's been reached, wherever the camera goes next.
 pub var found: Postcard? = none
 
 pub live camera = @game.ride
-pub live hint = if @is_guided and @found is none { @game.next_step() } else { none }
-live today = @kept.filter(postcard => postcard.day == @day)
-
-pub live themes_left =
-  Theme.all.filter(theme => not @today.any(postcard => postcard.theme == theme))
-
 pub live heading = @trip.map(it => it.direction(@camera.time))
+pub live hint = if @is_guided and @found is none { @game.next_step() } else { none }
+pub live themes_left = @book.themes_left(@day)
 
-fn open_morning(number: Int) -> Game {
+fn open_morning(so_far: Scrapbook, number: Int) -> Game {
   var fresh = Game(first_noodles(number))
-  fresh.set_quest(Theme.all, [])
+  fresh.set_quest(so_far.themes_left(number), so_far.things_traced(number))
   fresh
 }
 
@@ -54,7 +54,7 @@ fn show(time: Time) {
 fn look_for_answer() {
   if @found is not none { return }
   postcard = postcards.earned(@game, @day) else return
-  @kept.push(postcard)
+  @saved.change(it => it.paste(postcard))
   @found = postcard
 }
 
@@ -102,13 +102,15 @@ pub action glide() {
 pub fn set_guided(wanted: Bool) { @is_guided = wanted }
 
 pub fn next_quest() {
-  @game.set_quest(@themes_left, @today.map(postcard => postcard.thing))
+  @game.set_quest(@themes_left, @book.things_traced(@day))
   begin_quest()
 }
 
 pub fn next_morning() {
-  @day += 1
-  @game = open_morning(@day)
+  tomorrow = max(@day + 1, @book.day)
+  @saved.change(it => it.day = tomorrow)
+  @day = tomorrow
+  @game = open_morning(@book, tomorrow)
   begin_quest()
 }
 

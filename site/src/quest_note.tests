@@ -62,4 +62,7 @@ test "the hints answer all six quests, and then there's another morning" {
 
   tab.click("Come back tomorrow")
   expect shown(tab, ".quest .eyebrow") == "Morning 2 · Quest 1 of 6"
+  tab.reload()
+  expect shown(tab, ".quest .eyebrow") == "Morning 2 · Quest 1 of 6"
+  expect tab.is_visible("Scrapbook (6)") and tab.count(css(".earned")) == 0
 }

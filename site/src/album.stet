@@ -1,0 +1,59 @@
+// The scrapbook as it's shown: this morning's stamps, and a dialog with every postcard.
+import icons { Icon }
+import ./art/person { Portrait }
+import ./art/thing { Badge }
+import ./chart { Chart }
+import ./leaflet { Leaflet }
+import ./play
+import ./postcards { Postcard }
+import ./quest_note { Answer }
+
+pub view Album() {
+  var is_open = false
+  live all = play.book.postcards
+
+  <section class="note album">
+    <div class="stamps" aria-hidden="true">
+      for postcard in @all.filter(it => it.day == play.day) key postcard.theme {
+        <span class="stamp earned"><Portrait person={postcard.answer}/></span>
+      }
+      for _ in play.themes_left { <span class="stamp">"?"</span> }
+    </div>
+    <button
+      on.click={
+        play.pause()
+        @is_open = true
+      }
+    >
+      <Icon name={icons.book_open}/>
+      "Scrapbook ({@all.size})"
+    </button>
+  </section>
+  if @is_open {
+    <Leaflet title="Scrapbook of journeys" is_wide={true} on.close={@is_open = false}>
+      if @all.is_empty() {
+        <p>"There's nothing here yet. Answer a quest, and its journey is pasted in."</p>
+      }
+      <div class="postcards">
+        for n, postcard in @all.sorted_by(it => -it.day) key n { <Pasted postcard={postcard}/> }
+      </div>
+    </Leaflet>
+  }
+}
+
+view Pasted(postcard: Postcard) {
+  <article class="note postcard">
+    <p class="eyebrow">
+      "Morning {postcard.day} · {postcard.hops().with_noun("hop", "hops")}"
+      if postcard.hops() == postcard.par { <span class="shortest">" ★ shortest way"</span> }
+    </p>
+    <h3>{postcard.theme.question}</h3>
+    <Answer postcard={postcard}/>
+    <Chart strands={postcard.strands}/>
+    <ol class="ridden">
+      for n, strand in postcard.strands key n {
+        <li><Badge thing={strand.thing}/> {strand.thing.title}</li>
+      }
+    </ol>
+  </article>
+}

@@ -1,0 +1,33 @@
+// The scrapbook, which is all that the page saves.
+import json { Json }
+import ./postcards { Postcard }
+import ./quests { Theme }
+import ./things { Thing }
+
+// `day` is the latest morning that's been begun.
+pub data Scrapbook { day: Int = 1, postcards: List<Postcard> = [] }
+pub Scrapbook is Json
+
+pub fn Scrapbook.has(self, day: Int, theme: Theme) -> Bool {
+  @postcards.any(postcard => postcard.day == day and postcard.theme == theme)
+}
+
+// If two tabs answer the same quest, the first postcard is the one that's kept.
+pub fn Scrapbook.paste(edit self, postcard: Postcard) {
+  claim @postcards
+    == if old @has(postcard.day, postcard.theme) {
+      old @postcards
+    } else {
+      old @postcards + [postcard]
+    }
+
+  if not @has(postcard.day, postcard.theme) { @postcards.push(postcard) }
+}
+
+pub fn Scrapbook.themes_left(self, day: Int) -> List<Theme> {
+  Theme.all.filter(theme => not @has(day, theme))
+}
+
+pub fn Scrapbook.things_traced(self, day: Int) -> List<Thing> {
+  @postcards.filter(postcard => postcard.day == day).map(postcard => postcard.thing)
+}
