@@ -1,15 +1,53 @@
+// A floating market, seen by a camera that can only ride on things.
+import icons { Icon }
+import widgets/shortcuts
 import widgets/tooltips
 import ./dock { Dock }
+import ./help { Help }
+import ./keys { Action }
 import ./notebook { Notebook }
 import ./play
 import ./stage { Stage }
 
+var listener = shortcuts.Listener()
+var shows_help = false
+
+fn perform(wanted: Action) {
+  match wanted {
+    :run(direction) => play.toggle(direction)
+    :hop => Window.focus_match(".hop", 0)
+    :guide => play.set_guided(not play.is_guided)
+    :help => show_help()
+  }
+}
+
+fn show_help() {
+  play.pause()
+  @shows_help = true
+}
+
 view Page() {
-  <main class="market light">
-    <header class="masthead"><h1>"Follow the " <em>"Noodle Bowl"</em></h1></header>
+  <main
+    class="market light"
+    on.keydown={
+      if not event.repeat and @listener.press(event, keys.commands) is some(id) { perform(id) }
+    }
+  >
+    <header class="masthead">
+      <h1>"Follow the " <em>"Noodle Bowl"</em></h1>
+      <button
+        class="ghost icon"
+        aria-label="How to play"
+        data-tip="How to play"
+        on.click={show_help()}
+      >
+        <Icon name={icons.circle_question_mark}/>
+      </button>
+    </header>
     <Stage ride={play.camera} is_gliding={play.glide.running} on.hop={play.hop(value)}/>
     <Dock/>
     <Notebook/>
+    if @shows_help { <Help on.close={@shows_help = false}/> }
     <tooltips.Tooltips/>
   </main>
 }

@@ -114,3 +114,28 @@ test "the chart draws the journey, with time across and the canal down" {
   expect tab.attribute(css(".chart"), "aria-label")
     == "A journey on the red bowl, then the silver coin"
 }
+
+test "the keyboard hops and rewinds" {
+  tab = open_market()
+  for key in ["h", "enter", "left"] { tab.press(key) }
+  wait(4s)
+  expect shown(tab, ".clock, .riding h2") == "6:15 | Riding the plump lime"
+}
+
+test "an arrow key on the slider doesn't set the clock running" {
+  tab = open_market()
+  tab.press_in("Time", "right")
+  expect not tab.is_visible("Pause")
+  wait(2s)
+  expect shown(tab, ".clock") == "6:20"
+}
+
+test "the clock waits while the help or the scrapbook is open" {
+  tab = open_market()
+  tab.click("Forward")
+  tab.click(each("How to play", "Scrapbook (0)"))
+  tab.press("right")
+  wait(3s)
+  tab.click("Close")
+  expect shown(tab, ".clock") == "6:19"
+}

@@ -21,6 +21,8 @@ pub view Timeline() {
       step={clock.ticks_per_minute}
       value={play.camera.time}
       on.pointerdown={play.pause()}
+      on.keydown.left={event.stop_propagation()}
+      on.keydown.right={event.stop_propagation()}
       on.input={play.scrub(value)}
     />
     <div class="hours" aria-hidden="true">
