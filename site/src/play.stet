@@ -26,7 +26,7 @@ pub live themes_left = @book.themes_left(@day)
 
 fn open_morning(so_far: Scrapbook, number: Int) -> Game {
   var fresh = Game(first_noodles(number))
-  fresh.set_quest(so_far.themes_left(number), so_far.things_traced(number))
+  fresh.set_quest(so_far.themes_left(number), so_far.things_ridden(number))
   fresh
 }
 
@@ -102,7 +102,7 @@ pub action glide() {
 pub fn set_guided(wanted: Bool) { @is_guided = wanted }
 
 pub fn next_quest() {
-  @game.set_quest(@themes_left, @book.things_traced(@day))
+  @game.set_quest(@themes_left, @book.things_ridden(@day))
   begin_quest()
 }
 

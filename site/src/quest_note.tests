@@ -52,11 +52,31 @@ test "the next quest begins a new journey from where the camera is, with no hint
   expect shown(tab, ".journey h2, .hint") == "Your journey · 0 hops"
 }
 
+// Each quest's quoted rumor, the handover that it ends at, and its answer.
+const first_morning: List<(Text, Text, Text)> = [
+  ("", "Fon hands it to Auntie Dao.", "Fon grew the plump lime."),
+  ("", "Mali hands it to Heng.", "The sooty coin ends up with Heng."),
+  ("", "Pim hands it to Big Lek.", "Pim made the blue bowl."),
+  (
+    "“A catfish is running the ferry now!”",
+    "Tam whispers it to Heng.",
+    "Tam started it, and only said: “A catfish bumped my paddle.”",
+  ),
+  ("", "Nok hands it to Yot.", "Yot takes the white lotus home."),
+  (
+    "“A sheet blew off my washing line.”",
+    "Mae Noi whispers it to Uncle Chai.",
+    "By the time it reaches Uncle Chai: “Nine ghosts rang the temple bell!”",
+  ),
+]
+
 test "the hints answer all six quests, and then there's another morning" {
   set_time_limit(120s)
   tab = open_without_motion()
-  for _ in 0..6 {
+  for (overheard, handover, solution) in first_morning {
+    expect shown(tab, ".overheard") == overheard
     follow_the_hints(tab)
+    expect shown(tab, ".riding p") == handover and shown(tab, ".solution") == solution
     tab.click(css(".quest button"))
   }
 

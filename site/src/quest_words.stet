@@ -16,9 +16,10 @@ pub fn clue(quest: Quest) -> Text {
   "The {quest.thing.title} meets the {quest.clue.from.title} at {time}. Ride it {errand}."
 }
 
-// If the quest is about a rumor, this is how it's told at the meeting in the clue.
+// If the quest is about a rumor, this is how it's told at the other end from the answer.
 pub fn overheard(quest: Quest, morning: Morning) -> Text? {
-  rumors.wording(quest.thing, morning.handovers(quest.thing).count(beat => beat <= quest.clue.beat))
+  times_told = if quest.theme == :truth { morning.handovers(quest.thing).size } else { 1 }
+  rumors.wording(quest.thing, times_told)
 }
 
 pub fn hint(step: Step) -> Text {

@@ -11,8 +11,8 @@ import ./things { Thing }
 pub table Theme | question: Str                  | direction: Direction | hops: Int {
   garnish       | "Who grew the garnish?"        | :backward            | 1
   coin          | "Where does the money go?"     | :forward             | 1
-  truth         | "What really happened?"        | :backward            | 2
   potter        | "Who made the bowl?"           | :backward            | 2
+  truth         | "What really happened?"        | :backward            | 2
   flower        | "Who keeps the lotus?"         | :forward             | 2
   tall_tale     | "How tall does the tale grow?" | :forward             | 3
 }
@@ -32,7 +32,8 @@ fn Theme.suits(self, morning: Morning, thing: Thing) -> Bool {
 // `clue` is a meeting at which the thing can be boarded, and `par` is the fewest hops to get there.
 pub data Quest { theme: Theme, thing: Thing, clue: Hop, par: Int }
 
-// A quest on the first of these themes that has one. Things that are `stale` are a last resort.
+// A quest on the first of these themes that has one. It prefers one that leaves some riding to do
+// after the last hop, and then one whose thing isn't `stale`.
 pub fn choose(ride: Ride, themes: [Theme], stale: [Thing]) -> Quest? {
   claim if result is some(quest) {
     is_reachable(ride, quest.thing) and quest.thing != ride.thing
@@ -42,8 +43,8 @@ pub fn choose(ride: Ride, themes: [Theme], stale: [Thing]) -> Quest? {
     quests = Thing.all.filter_map(thing => quest_for(ride, theme, thing))
     best = quests.min_by(
       quest => (
-        stale.has(quest.thing),
         quest.is_given_away(ride.morning.value),
+        stale.has(quest.thing),
         (quest.par - theme.hops).abs(),
         (quest.clue.beat - beat_at(ride.time)).abs(),
       )
