@@ -4,6 +4,7 @@
 
 :root {
   --font-heading: "Iowan Old Style", "Palatino Linotype", Palatino, Georgia, "Liberation Serif", serif;
+  --font-size: 15px;
   --paper: #fff9ea;
   --kraft: #f3e4c3;
   --ink: #3b2417;
@@ -29,9 +30,21 @@
 .masthead {
   grid-area: masthead;
   display: flex;
+  flex-wrap: wrap;
   align-items: center;
   justify-content: space-between;
   padding: 12px 12px 8px 18px;
+}
+
+h2,
+h3 {
+  font-family: var(--font-heading);
+}
+
+.masthead p {
+  margin: 2px 0 0;
+  color: var(--faded-ink);
+  font-size: 0.875rem;
 }
 
 .masthead h1 {
@@ -86,7 +99,7 @@
 
 @media (width < 860px) {
   .market {
-    grid-template: "masthead" auto "stage" max(40svh, 260px) "dock" auto "notebook" 1fr / minmax(0, 1fr);
+    grid-template: "masthead" auto "stage" max(36svh, 45vw, 250px) "dock" auto "notebook" 1fr / minmax(0, 1fr);
     height: auto;
     min-height: 100dvh;
   }

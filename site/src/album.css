@@ -3,6 +3,10 @@
   gap: 10px;
 }
 
+.album button {
+  background: var(--kraft);
+}
+
 .stamps {
   display: flex;
   justify-content: space-between;

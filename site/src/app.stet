@@ -1,6 +1,7 @@
 // A floating market, seen by a camera that can only ride on things.
 import icons { Icon }
 import widgets/shortcuts
+import widgets/toasts
 import widgets/tooltips
 import ./dock { Dock }
 import ./help { Help }
@@ -43,11 +44,15 @@ view Page() {
       >
         <Icon name={icons.circle_question_mark}/>
       </button>
+      <p class="wide-only">
+        "Your camera can only ride on things. When two meet in someone's hands, hop across, and run time either way."
+      </p>
     </header>
     <Stage ride={play.camera} is_gliding={play.glide.running} on.hop={play.hop(value)}/>
     <Dock/>
     <Notebook/>
     if @shows_help { <Help on.close={@shows_help = false}/> }
+    <toasts.ToastList/>
     <tooltips.Tooltips/>
   </main>
 }

@@ -3,7 +3,7 @@
 import test_tabs { BrowserTab, css, wait }
 import ./cast { Person }
 import ./things { Thing }
-import ./visitor { go_to, open_market, ride, shown }
+import ./visitor { go_to, open_market, open_without_motion, ride, shown }
 
 with test_tabs
 
@@ -138,4 +138,25 @@ test "the clock waits while the help or the scrapbook is open" {
   wait(3s)
   tab.click("Close")
   expect shown(tab, ".clock") == "6:19"
+}
+
+test "the keys still work once the focused button has been disabled" {
+  tab = open_without_motion()
+  tab.click("Rewind")
+  tab.click("Rewind")
+  expect tab.is_disabled("Rewind")
+  tab.press("right")
+  expect shown(tab, ".clock") == "6:07"
+}
+
+test "a crowded meeting fits the window, and leaves the picture its size" {
+  tab = open_market()
+  tab.resize(each(360, 900, 1280), 720)
+  picture = tab.bounding_box(css(".stage"))
+  go_to(tab, "6:37")
+  tab.click("Hop onto the fish rumor")
+  go_to(tab, "7:09")
+  expect tab.count(css(".hop")) == 3
+  expect tab.bounding_box(css(".stage")) == picture
+  expect not tab.overflows_horizontally(css("html"))
 }

@@ -39,21 +39,31 @@ p {
   color: var(--faded-ink);
 }
 
+/* The row scrolls and doesn't wrap, so that a crowded meeting can't change the picture's size. */
 .hops {
-  flex-wrap: wrap;
-  justify-content: end;
-  gap: 6px;
+  gap: 8px;
+  max-width: 100%;
+  margin-block: -8px;
+  padding: 8px 8px 8px 0;
+  overflow-x: auto;
   outline: none;
+  line-height: 1.05;
+  scrollbar-width: thin;
 }
 
 .hop {
   --badge-size: 30px;
+  flex: 0 1 auto;
+  min-width: min-content;
   height: 44px;
   gap: 4px;
   padding: 0 12px 0 6px;
   border: 2px dashed var(--canal);
   border-radius: 99px;
   background: #fff;
+  font-size: 0.875rem;
+  line-height: 1.05;
+  white-space: normal;
 }
 
 .hop:hover {
@@ -88,8 +98,8 @@ p {
   }
 
   .hops {
-    min-height: 44px;
-    justify-content: start;
+    flex-wrap: wrap;
+    min-height: 60px;
   }
 
   .transport {

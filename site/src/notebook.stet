@@ -24,9 +24,9 @@ view Farewell() {
       }
     </h2>
     <p>
-      "Stay and drift for as long as you like. Tomorrow the same people are back, and it all goes differently."
+      "Stay and drift for as long as you like. Next morning the same people are back, and it all goes differently."
     </p>
-    <button class="primary" on.click={play.next_morning()}>"Come back tomorrow"</button>
+    <button class="primary" on.click={play.next_morning()}>"Begin the next morning"</button>
   </section>
 }
 

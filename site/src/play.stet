@@ -1,5 +1,6 @@
 // The page's state, and everything that changes it.
 import storage
+import widgets/toasts
 import ./clock { Direction, Time }
 import ./game { Game, first_noodles }
 import ./postcards { Postcard }
@@ -56,6 +57,9 @@ fn look_for_answer() {
   postcard = postcards.earned(@game, @day) else return
   @saved.change(it => it.paste(postcard))
   @found = postcard
+
+  // On a phone, the quest's note may be scrolled out of sight.
+  toasts.show("Found out! {postcard.solution}", kind: :success)
 }
 
 pub fn pause() { @trip = none }

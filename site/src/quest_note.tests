@@ -80,7 +80,7 @@ test "the hints answer all six quests, and then there's another morning" {
     tab.click(css(".quest button"))
   }
 
-  tab.click("Come back tomorrow")
+  tab.click("Begin the next morning")
   expect shown(tab, ".quest .eyebrow") == "Morning 2 · Quest 1 of 6"
   tab.reload()
   expect shown(tab, ".quest .eyebrow") == "Morning 2 · Quest 1 of 6"

@@ -9,7 +9,7 @@ import ./ride { Ride }
 import ./things { Thing }
 
 const hand_height = 58.0
-const thing_spacing = 31.0
+const thing_spacing = 34.0
 
 pub data Prop { key thing: Thing, at: Point, is_full: Bool }
 
@@ -118,7 +118,7 @@ fn place_in_hands(morning: Morning, beat: Beat, thing: Thing) -> Point {
   others = morning.met_by(beat, thing)
   n = others.count(other => Int(other) < Int(thing))
   across = if n % 2 == 1 { 0.5 } else if n == others.size { 0.0 } else { -0.5 }
-  Point { x: across * (thing_spacing + 6.0), y: -hand_height - F64(n / 2) * thing_spacing }
+  Point { x: across * (thing_spacing + 4.0), y: -hand_height - F64(n / 2) * thing_spacing }
 }
 
 // A bowl or a glass is filled just before it's served, and is empty by the time it's due back.

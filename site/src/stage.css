@@ -34,19 +34,24 @@ svg {
   stroke-width: 3;
 }
 
+.in-hand {
+  fill: #fff3b8;
+}
+
 .in-reach {
   cursor: pointer;
 }
 
 .target {
-  fill: #fff5;
-  stroke: #fff;
+  fill: #fff9eadd;
+  stroke: var(--canal);
   stroke-width: 1.5;
   stroke-dasharray: 4 3;
 }
 
 .in-reach:hover .target {
   fill: #fff;
+  stroke-dasharray: none;
 }
 
 .speech {

@@ -37,9 +37,15 @@ pub view Stage(ride: Ride, is_gliding: Bool, on.hop: Thing) {
           </g>
           for prop in boat.cargo { <Placed prop={prop}/> }
         }
-        <circle class="halo" transform="translate({@seen.focus.pair()})" r="22"/>
+        <circle
+          class="halo"
+          transform="translate({@seen.focus.pair()})"
+          r="20"
+          class.in-hand={ride.handover() is not none}
+        />
         for prop in @seen.passing {
-          <g on.click={on.hop(prop.thing)}>
+          // The dock has a button for each hop, which serves the keyboard.
+          <g role="presentation" on.click={on.hop(prop.thing)}>
             <Placed prop={prop} is_in_reach={ride.is_meeting(prop.thing)}/>
           </g>
         }
@@ -65,7 +71,7 @@ view Placed(prop: Prop, is_in_reach: Bool = false) {
     data-thing={prop.thing.name}
     transform="translate({prop.at.pair()})"
   >
-    if is_in_reach { <circle class="target" r="18"/> }
+    if is_in_reach { <circle class="target" r="17"/> }
     <Picture thing={prop.thing} is_full={prop.is_full}/>
   </g>
 }
@@ -80,9 +86,9 @@ view Speech(ride: Ride, seen: Scene) {
 
   <g
     class="speech"
-    transform="translate({(boat.at + Point { x: boat.reach * 62.0, y: -152.0 }).pair()})"
+    transform="translate({(boat.at + Point { x: boat.reach * 62.0, y: -158.0 }).pair()})"
   >
-    <path d="M-9 12 0 46 9 12Z"/>
+    <path d="M-9 12 0 54 9 12Z"/>
     <g transform="translate({boat.reach * width / 4.0} 0)">
       <rect x={-width / 2.0 - 14.0} y="-15" width={width + 28.0} height="30" rx="15"/>
       <text y="4.5" textLength={width} lengthAdjust="spacingAndGlyphs">{line}</text>

@@ -30,6 +30,11 @@
   margin-bottom: -10px;
 }
 
+.alone {
+  width: 16px;
+  min-height: 16px;
+}
+
 .mark::after {
   content: "";
   position: absolute;

@@ -44,6 +44,7 @@ view Mark(beat: Beat) {
 
   <button
     class="mark plain"
+    class.alone={@others.is_empty()}
     class.hinted={play.hint is some(:go_to(hop)) and hop.beat == beat}
     style.left="{percent(@time)}%"
     aria-label="Go to {clock.label(@time)}"

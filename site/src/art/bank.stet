@@ -94,7 +94,7 @@ view Beds() {
 
 view Stilts(reflected: Literal) {
   <path
-    d="M-72 17H72M-58 27H62M-44 36H36"
+    d="M-72 15H72M-54 23H58"
     stroke={reflected}
     stroke-width="5"
     stroke-linecap="round"

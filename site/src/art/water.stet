@@ -1,4 +1,4 @@
-// The canal, what lives on it, and the near bank.
+// The canal, and what lives on it.
 import ../clock { Time }
 
 pub view Water(time: Time) {
@@ -13,11 +13,11 @@ pub view Water(time: Time) {
   // The ducks keep to the edges, where no boat goes.
   for start in [-1300, 100, 1500, 2900] {
     <g transform="translate({(F64(start) + F64(time) / 90.0).to_fixed(1)} 0)">
-      <g transform="translate(0 30)"><Ducks/></g>
+      <g transform="translate(0 52)"><Ducks/></g>
       <g transform="translate(650 362) scale(1.2)"><Ducks/></g>
     </g>
   }
-  <NearBank/>
+  <LilyPads/>
 }
 
 view Ripples() {
@@ -46,17 +46,12 @@ view Ducks() {
   }
 }
 
-view NearBank() {
+view LilyPads() {
   for n in -3..19 {
-    <g transform="translate({n * 240} {(n * 17).floor_mod(30)})">
-      <g transform="translate({(n * 53).floor_mod(110)} 400)" fill="#62b070">
-        <path d="M20 0l22-6a27 10 0 1 0 4 9ZM76 22l-16-5a20 8 0 1 1-3 7ZM8 34l14-4a17 7 0 1 0 3 6Z"/>
-      </g>
-      <path
-        d="M30 540Q-20 500-14 460Q24 480 30 540Q16 470 48 440Q66 490 30 540M150 540Q104 510 110 470Q146 490 150 540Q160 470 204 462Q200 516 150 540Z"
-        fill="#3d8f5c"
-      />
-      <path d="M-1 660V520q30-34 62-8q34-28 64 2q32-26 60-2q30-24 56 8V660Z" fill="#22603f"/>
-    </g>
+    <path
+      transform="translate({n * 240 + (n * 53).floor_mod(110)} {378 + (n * 17).floor_mod(20)})"
+      d="M20 0l22-6a27 10 0 1 0 4 9ZM76 22l-16-5a20 8 0 1 1-3 7ZM8 34l14-4a17 7 0 1 0 3 6Z"
+      fill="#62b070"
+    />
   }
 }
