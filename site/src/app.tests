@@ -160,3 +160,10 @@ test "a crowded meeting fits the window, and leaves the picture its size" {
   expect tab.bounding_box(css(".stage")) == picture
   expect not tab.overflows_horizontally(css("html"))
 }
+
+test "the page stands up to random clicks, keys and reloads" {
+  set_time_limit(240s)
+  tab = open_market()
+  tab.set_frame_rate(2)
+  tab.run_random_steps(60)
+}

@@ -89,3 +89,13 @@ pub fn Quest.is_answered(self, ride: Ride) -> Bool {
     :forward => ride.time >= middle_of(beat)
   })
 }
+
+// So a chain to the quest's thing is a chain to its answer. Riding that thing to the end of the
+// morning always answers the quest, in the boat of the very person who's named.
+pub proof fn ends_with_the_answer(quest: Quest, ride: Ride) {
+  require ride.thing == quest.thing
+  require ride.time == if quest.theme.direction == :backward { 0 } else { clock.closing }
+
+  claim quest.is_answered(ride)
+  claim ride.holder() == quest.answer(ride.morning.value)
+}
