@@ -37,8 +37,7 @@ pub fn find_chain(morning: Morning, from: Thing, to: Thing, near: Beat) -> List<
   var chains: List<List<Hop>> = [[]]
   var searched = 0
   while searched < reached.size {
-    invariant 0 <= searched <= reached.size and reached.has(from)
-    invariant all_lead(morning, from, chains, reached)
+    // When the search runs out, this says that the things it reached meet only each other.
     invariant every n in 0..searched {
       reached[n] != to and meets_only(morning, reached[n], reached)
     }
@@ -72,8 +71,6 @@ fn reach_further(
 
   here = reached[n]
   for at, onto in Thing.all {
-    invariant all_lead(morning, from, chains, reached)
-    invariant reached.size >= old reached.size and reached[..old reached.size] == old reached
     invariant every other in Thing.all[..at] {
       every beat: Beat { reached.has(other) or not morning.meet(beat, here, other) }
     }

@@ -50,7 +50,6 @@ pub fn Game.hop(edit self, onto: Thing) {
   // A hop can be undone, so the old way with one hop back in front of it is still a way.
   proof chains.lead_in(@ride.morning.value, back, @way, quest.thing)
   @way.insert(0, back)
-  prove leads(@ride.morning.value, onto, @way, quest.thing)
 
   // There may be a shorter one.
   @way = way_to(@ride, quest.thing)

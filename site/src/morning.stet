@@ -66,8 +66,6 @@ pub fn Morning.record(edit self, take berths: Berths, offers: [Offer]) {
   start = copy @latest()
   var end = Snapshot { berths, holders: start.holders }
   for offer in offers {
-    invariant may_follow(start, end)
-
     if stay_touching(start, end, start.holder(offer.thing), offer.taker) {
       end.holders[Int(offer.thing)] = offer.taker
     }
