@@ -167,3 +167,19 @@ test "the page stands up to random clicks, keys and reloads" {
   tab.set_frame_rate(2)
   tab.run_random_steps(60)
 }
+
+test "a double click hops once, though another hop's button moves under the pointer" {
+  tab = open_without_motion()
+  tab.double_click("Hop onto the plump lime")
+  expect shown(tab, ".riding h2, .journey h2") == "Riding the plump lime | Your journey · 1 hop"
+}
+
+test "a mark stands above its own time on the slider" {
+  tab = open_market()
+  slider = tab.bounding_box("Time")
+  mark = tab.bounding_box("Go to 7:03")
+
+  // The thumb is 20 wide, and 7:03 is 63 minutes into the 180.
+  expected = slider.x + 10.0 + (slider.width - 20.0) * 0.35
+  expect (mark.x + mark.width / 2.0).is_near(expected, 1.0)
+}
