@@ -183,3 +183,15 @@ test "a mark stands above its own time on the slider" {
   expected = slider.x + 10.0 + (slider.width - 20.0) * 0.35
   expect (mark.x + mark.width / 2.0).is_near(expected, 1.0)
 }
+
+fn across(tab: BrowserTab, selector: Str) -> F64? {
+  transform = try tab.attribute(css(selector), "transform")
+  (try transform.strip_prefix("translate(")).cut(' ').0.to_float()
+}
+
+test "the two boats are drawn a boat's length apart, and it's the giver who speaks" {
+  tab = open_market()
+  cook = across(tab, "[data-person=noi]") else panic("the cook isn't placed")
+  expect across(tab, "[data-person=heng]") == cook + 240.0
+  expect across(tab, ".speech") == cook + 62.0
+}

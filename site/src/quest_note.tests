@@ -1,4 +1,4 @@
-import test_tabs { BrowserTab, css }
+import test_tabs { css, wait }
 import ./visitor { follow_the_hints, go_to, open_market, open_without_motion, ride, shown }
 
 with test_tabs
@@ -85,4 +85,39 @@ test "the hints answer all six quests, and then there's another morning" {
   tab.reload()
   expect shown(tab, ".quest .eyebrow") == "Morning 2 · Quest 1 of 6"
   expect tab.is_visible("Scrapbook (6)") and tab.count(css(".earned")) == 0
+
+  follow_the_hints(tab)
+  tab.click("Scrapbook (7)")
+  expect shown(tab, ".postcard .eyebrow").starts_with("Morning 2 · 1 hop")
+}
+
+test "an answer is announced just once" {
+  tab = open_market()
+  tab.click("Hop onto the plump lime")
+  go_to(tab, "6:03")
+  expect tab.has_text(css(".toast"), "Found out! Fon grew the plump lime.")
+  wait(10s)
+  go_to(tab, "6:00")
+  expect tab.count(css(".toast")) == 0
+}
+
+test "a hop that lands on the answer finds it at once" {
+  tab = open_market()
+  for (time, thing) in [
+    ("6:19", "rosy coin"), ("6:09", "iced tea"), ("8:31", "sooty coin"), ("6:03", "plump lime"),
+  ] {
+    go_to(tab, time)
+    expect shown(tab, ".solution") == ""
+    tab.click("Hop onto the {thing}")
+  }
+
+  expect shown(tab, ".solution") == "Fon grew the plump lime."
+}
+
+test "W hides the way, and shows it again" {
+  tab = open_market()
+  for hints in [0, 1] {
+    tab.press("w")
+    expect tab.count(css(".hint")) == hints
+  }
 }
