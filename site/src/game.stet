@@ -9,6 +9,7 @@ import ./things { Thing }
 pub type Game { pub readonly ride: Ride, pub readonly quest: Quest?, pub readonly way: List<Hop> }
   // However far the camera strays, `way` is a chain of meetings from it to the quest's thing.
   claim if @quest is some(quest) { leads(@ride.morning.value, @ride.thing, @way, quest.thing) }
+  claim if @quest is some(quest) { quest.is_fair(@ride.morning.value) }
 
 // A morning begins on the first bowl of noodles, just as it's being served.
 pub fn first_noodles(day: Int) -> Ride {
@@ -59,6 +60,10 @@ pub fn Game.hop(edit self, onto: Thing) {
 pub fn Game.set_quest(edit self, themes: [Theme], stale: [Thing]) {
   claim @ride.thing == old @ride.thing and @ride.time == old @ride.time
   claim identical(@ride.morning, old @ride.morning)
+  claim if @quest is some(quest) { themes.has(quest.theme) and not quest.is_answered(@ride) }
+  claim if @quest is none {
+    every theme in themes { not quests.can_ask(@ride, theme) }
+  }
 
   @ride = Ride(@ride.morning, @ride.thing, @ride.time)
   @quest = quests.choose(@ride, themes, stale)

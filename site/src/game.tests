@@ -1,3 +1,4 @@
+import ./quest_words
 import ./samples { short_morning }
 
 fn game_on(thing: Thing, themes: [Theme]) -> Game {
@@ -40,6 +41,13 @@ test "no quest is set if no chain of meetings leads to an answer" {
 
 test "a theme that has no quest is passed over" {
   expect game_on(:gold_coin, [:truth, :potter]).quest?.thing == :blue_bowl
+}
+
+test "the clue to a quest that's two hops off names the second meeting" {
+  quest = game_on(:gold_coin, [:potter]).quest else panic("there's no quest")
+  expect quest.par == 2
+  expect quest_words.clue(quest)
+    == "The blue bowl meets the plump lime at 6:05. Ride it back to where it came from."
 }
 
 test "the way gets longer after a wrong hop, and shorter after a right one" {

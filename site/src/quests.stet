@@ -32,12 +32,31 @@ fn Theme.suits(self, morning: Morning, thing: Thing) -> Bool {
 // `clue` is a meeting at which the thing can be boarded, and `par` is the fewest hops to get there.
 pub data Quest { theme: Theme, thing: Thing, clue: Hop, par: Int }
 
+// The quest's thing suits its question, and its clue names a meeting that really happens.
+pub spec fn Quest.is_fair(self, morning: Morning) -> Bool {
+  @theme.suits(morning, @thing)
+    and @clue.onto == @thing
+    and morning.meet(@clue.beat, @clue.from, @thing)
+}
+
+// Some other thing suits the theme, and a chain of meetings leads to it.
+pub spec fn can_ask(ride: Ride, theme: Theme) -> Bool {
+  any thing: Thing { can_ask_about(ride, theme, thing) }
+}
+
+spec fn can_ask_about(ride: Ride, theme: Theme, thing: Thing) -> Bool {
+  theme.suits(ride.morning.value, thing) and thing != ride.thing and is_reachable(ride, thing)
+}
+
 // A quest on the first of these themes that has one. It prefers one that leaves some riding to do
 // after the last hop, and then one whose thing isn't `stale`.
 pub fn choose(ride: Ride, themes: [Theme], stale: [Thing]) -> Quest? {
   claim if result is some(quest) {
     is_reachable(ride, quest.thing) and quest.thing != ride.thing
   }
+
+  claim if result is some(quest) { themes.has(quest.theme) and quest.is_fair(ride.morning.value) }
+  claim if result is none { every theme in themes { not can_ask(ride, theme) } }
 
   for theme in themes {
     quests = Thing.all.filter_map(thing => quest_for(ride, theme, thing))
@@ -63,6 +82,9 @@ fn quest_for(ride: Ride, theme: Theme, thing: Thing) -> Quest? {
   claim if result is some(quest) {
     is_reachable(ride, quest.thing) and quest.thing != ride.thing
   }
+
+  claim if result is some(quest) { quest.theme == theme and quest.is_fair(ride.morning.value) }
+  claim if result is none { not can_ask_about(ride, theme, thing) }
 
   if not theme.suits(ride.morning.value, thing) { return none }
   chain = try find_chain(ride.morning.value, ride.thing, thing, beat_at(ride.time))
