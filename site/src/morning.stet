@@ -104,6 +104,18 @@ pub fn Morning.handovers(self, thing: Thing) -> List<Beat> {
   found
 }
 
+// Between handovers, a thing stays with one person.
+pub proof fn stays_put(morning: Morning, thing: Thing, from: Size, to: Size) {
+  require from <= to <= beats
+  require every beat: Beat {
+    if from <= beat < to { not morning.changes_hands(beat, thing) }
+  }
+
+  claim morning.after(from).holder(thing) == morning.after(to).holder(thing)
+
+  if from < to { stays_put(morning, thing, from, to - 1) }
+}
+
 // Two things meet when they pass between the same two people in the same beat, in either direction.
 pub fn Morning.meet(self, beat: Beat, one: Thing, other: Thing) -> Bool {
   (giver, taker) = (@giver(beat, one), @taker(beat, one))

@@ -55,8 +55,13 @@ pub fn choose(ride: Ride, themes: [Theme], stale: [Thing]) -> Quest? {
     is_reachable(ride, quest.thing) and quest.thing != ride.thing
   }
 
-  claim if result is some(quest) { themes.has(quest.theme) and quest.is_fair(ride.morning.value) }
-  claim if result is none { every theme in themes { not can_ask(ride, theme) } }
+  claim if result is some(quest) {
+    themes.has(quest.theme) and quest.is_fair(ride.morning.value)
+  }
+
+  claim if result is none {
+    every theme in themes { not can_ask(ride, theme) }
+  }
 
   for theme in themes {
     quests = Thing.all.filter_map(thing => quest_for(ride, theme, thing))
@@ -120,4 +125,21 @@ pub proof fn ends_with_the_answer(quest: Quest, ride: Ride) {
 
   claim quest.is_answered(ride)
   claim ride.holder() == quest.answer(ride.morning.value)
+}
+
+// A quest never counts as answered too soon. The person who's named has the camera's thing, or is
+// handing it over at this very moment.
+pub proof fn answers_only_in_sight(quest: Quest, ride: Ride) {
+  require quest.is_answered(ride)
+
+  claim ride.thing == quest.thing and ride.is_with(quest.answer(ride.morning.value))
+
+  beat = beat_at(ride.time)
+  if quest.theme.direction == :backward {
+    passed = if ride.time <= middle_of(beat) { beat } else { beat + 1 }
+    morning.stays_put(ride.morning.value, ride.thing, 0, passed)
+  } else {
+    passed = if ride.time < middle_of(beat) { beat } else { beat + 1 }
+    morning.stays_put(ride.morning.value, ride.thing, passed, beats)
+  }
 }

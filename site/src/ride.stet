@@ -38,6 +38,11 @@ pub fn Ride.handover(self) -> Beat? {
   if clock.hands_are_joined(@time) and @morning.changes_hands(beat, @thing) { beat } else { none }
 }
 
+// The person has the camera's thing, or is giving it away at this moment.
+pub spec fn Ride.is_with(self, person: Person) -> Bool {
+  @holder() == person or (@handover() is some(beat) and @morning.giver(beat, @thing) == person)
+}
+
 pub fn Ride.within_reach(self) -> List<Thing> {
   claim every other: Thing { result.has(other) == @is_meeting(other) }
 
