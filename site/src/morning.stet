@@ -58,14 +58,30 @@ pub fn Morning.latest(self) -> read Snapshot { @snapshots[@snapshots.size - 1] }
 
 pub data Offer { thing: Thing, taker: Person }
 
+// If the thing is offered to any boats that touch its own, one of them gets it. Otherwise it stays.
+spec fn is_settled(start: Snapshot, end: Snapshot, offers: [Offer], thing: Thing) -> Bool {
+  giver = start.holder(thing)
+  if any offer in offers {
+    offer.thing == thing and stay_touching(start, end, giver, offer.taker)
+  } {
+    end.holder(thing) != giver and offers.has(Offer { thing, taker: end.holder(thing) })
+  } else {
+    end.holder(thing) == giver
+  }
+}
+
 // Records one more beat, in which the boats move to `berths`. An offer is taken only if the two
 // boats touch throughout the beat.
 pub fn Morning.record(edit self, take berths: Berths, offers: [Offer]) {
   claim @snapshots[..@snapshots.size - 1] == old @snapshots
+  claim @latest().berths == berths
+  claim every thing: Thing { is_settled(old @latest(), @latest(), offers, thing) }
 
   start = copy @latest()
   var end = Snapshot { berths, holders: start.holders }
-  for offer in offers {
+  for at, offer in offers {
+    invariant every thing: Thing { is_settled(start, end, offers[..at], thing) }
+
     if stay_touching(start, end, start.holder(offer.thing), offer.taker) {
       end.holders[Int(offer.thing)] = offer.taker
     }
@@ -121,6 +137,21 @@ pub fn Morning.meet(self, beat: Beat, one: Thing, other: Thing) -> Bool {
   (giver, taker) = (@giver(beat, one), @taker(beat, one))
   hands = (@giver(beat, other), @taker(beat, other))
   one != other and giver != taker and (hands == (giver, taker) or hands == (taker, giver))
+}
+
+// Whether the person gives or takes the thing in this beat.
+spec fn Morning.handles(self, beat: Beat, person: Person, thing: Thing) -> Bool {
+  (@after(beat).holder(thing) == person) != (@after(beat + 1).holder(thing) == person)
+}
+
+// Every claim about hops and chains rests on `meet`, so this says what it means in other words.
+pub proof fn meet_in_the_same_hands(morning: Morning, beat: Beat, one: Thing, other: Thing) {
+  spec is_handled = any person: Person { morning.handles(beat, person, one) }
+  spec share_hands = every person: Person {
+    morning.handles(beat, person, one) == morning.handles(beat, person, other)
+  }
+
+  claim morning.meet(beat, one, other) == (one != other and is_handled and share_hands)
 }
 
 pub fn Morning.met_by(self, beat: Beat, thing: Thing) -> List<Thing> {
