@@ -5,7 +5,7 @@ import ./canal { Berth, all_berths }
 import ./cast { Person }
 import ./dawn
 import ./deals { Deal }
-import ./morning { Morning, Offer, beats }
+import ./morning { Berths, Morning, Offer, beats }
 import ./rumors
 import ./steering
 import ./things { Thing }
@@ -35,6 +35,9 @@ type Market {
   errands: List<Errand> = [],
   beat: Int = 0,
 }
+  // The customs go by these owners, and the page's words and pictures go by the record's.
+  claim @pasts.size == Thing.all.size
+  claim every thing: Thing { @pasts[Int(thing)].owners == @morning.owners(thing) }
 
 pub fn simulate(day: Int) -> Morning {
   var market = open(day)
@@ -49,11 +52,8 @@ pub fn simulate(day: Int) -> Morning {
 fn open(day: Int) -> Market {
   var rng = random.new(day)
   start = dawn.arrange(edit rng)
-  pasts = Thing.all.map(thing => Past {
-    owners: [start.holder(thing)],
-    due: rng.below(if thing.kind is :bowl | :lime { 1 } else { 25 }),
-  })
-
+  dues = Thing.all.map(thing => rng.below(if thing.kind is :bowl | :lime { 1 } else { 25 }))
+  pasts = Thing.all.map(thing => Past { owners: [start.holder(thing)], due: dues[Int(thing)] })
   Market { morning: Morning(start), rng, pasts }
 }
 
@@ -162,16 +162,30 @@ fn Market.play_beat(edit self) {
   var offers = List<Offer>()
   for errand in arrived {
     for offer in @offers_at(errand) {
-      edit past = @pasts[Int(offer.thing)]
-      past.owners.push(offer.taker)
-      past.due = @beat + 1 + errand.deal.rest
+      @pasts[Int(offer.thing)].due = @beat + 1 + errand.deal.rest
       offers.push(offer)
     }
   }
 
-  @morning.record(berths, offers)
+  @trade(berths, offers)
   @errands.retain(errand => not arrived.has(errand) and @beat < errand.deadline)
   @beat += 1
+}
+
+// A new owner is read from the record, which may have refused the offer.
+fn Market.trade(edit self, take berths: Berths, offers: [Offer]) {
+  start = copy @morning.latest()
+  @morning.record(berths, offers)
+  for at, thing in Thing.all {
+    invariant @pasts.size == Thing.all.size
+    invariant every other: Thing {
+      @pasts[Int(other)].owners
+        == if Int(other) < at { @morning.owners(other) } else { old @morning.owners(other) }
+    }
+
+    holder = @morning.latest().holder(thing)
+    if holder != start.holder(thing) { @pasts[Int(thing)].owners.push(holder) }
+  }
 }
 
 // Someone with no errand makes way for those who have one, and now and then drifts toward home.

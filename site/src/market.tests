@@ -41,3 +41,38 @@ test "nobody trades with two people at once, and the monk is never handed money"
     }
   }
 }
+
+test "an offer that the record refuses makes no new owner" {
+  var market = open(1)
+  grower = market.morning.latest().holder(:plump_lime)
+
+  // The monk is at the other end of the canal.
+  market.trade(copy market.morning.latest().berths, [Offer { thing: :plump_lime, taker: :anan }])
+  expect market.pasts[Int(Thing.plump_lime)].owners == [grower]
+}
+
+test "the record takes every offer that's made at an errand" {
+  var market = open(each(1..=10))
+  for beat in 0..beats {
+    market.arrange_errands()
+    arrived = market.errands.filter(
+      errand => market.berth(errand.giver) == errand.giver_berth
+        and market.berth(errand.taker) == errand.taker_berth
+    )
+    offered = arrived.flat_map(errand => market.offers_at(errand))
+    market.play_beat()
+
+    passed = Thing.all.filter(thing => market.morning.changes_hands(beat, thing))
+    expect passed.map(thing => Offer { thing, taker: market.morning.taker(beat, thing) })
+      == offered.sorted_by(offer => Int(offer.thing))
+  }
+}
+
+test "nobody hears a rumor twice, and it's told five times at most" (day: Int) {
+  morning = simulate(day)
+  for rumor in Thing.all.filter(thing => thing.kind == :rumor) {
+    listeners = morning.handovers(rumor).map(beat => morning.taker(beat, rumor))
+    expect listeners.size <= 5
+    expect Set.of(listeners + [morning.giver(0, rumor)]).size == listeners.size + 1
+  }
+}

@@ -56,6 +56,16 @@ pub fn Morning.after(self, count: Size) -> read Snapshot {
 
 pub fn Morning.latest(self) -> read Snapshot { @snapshots[@snapshots.size - 1] }
 
+// Everyone who has held the thing so far, in order.
+pub spec fn Morning.owners(self, thing: Thing) -> [Person] { owners_in(@snapshots, thing) }
+
+spec fn owners_in(snapshots: [Snapshot], thing: Thing) -> [Person] {
+  last = snapshots.last() else return []
+  earlier = snapshots[..snapshots.size - 1]
+  is_kept = earlier.last() is some(before) and before.holder(thing) == last.holder(thing)
+  if is_kept { owners_in(earlier, thing) } else { owners_in(earlier, thing) + [last.holder(thing)] }
+}
+
 pub data Offer { thing: Thing, taker: Person }
 
 // If the thing is offered to any boats that touch its own, one of them gets it. Otherwise it stays.
@@ -76,6 +86,15 @@ pub fn Morning.record(edit self, take berths: Berths, offers: [Offer]) {
   claim @snapshots[..@snapshots.size - 1] == old @snapshots
   claim @latest().berths == berths
   claim every thing: Thing { is_settled(old @latest(), @latest(), offers, thing) }
+  claim every thing: Thing {
+    holder = @latest().holder(thing)
+    @owners(thing)
+      == if holder == old @latest().holder(thing) {
+        old @owners(thing)
+      } else {
+        old @owners(thing) + [holder]
+      }
+  }
 
   start = copy @latest()
   var end = Snapshot { berths, holders: start.holders }
