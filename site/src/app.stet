@@ -6,9 +6,17 @@ import widgets/tooltips
 import ./dock { Dock }
 import ./help { Help }
 import ./keys { Action }
+import ./market
 import ./notebook { Notebook }
 import ./play
 import ./stage { Stage }
+import ./visit { Visit }
+
+// A morning is opened only as the page loads, or by "Begin the next morning". Every other handler
+// has to go through Visit's methods, which keep the morning and move the camera only at a meeting.
+claim never uses market.simulate except [Visit.new]
+claim never uses Visit.new except [play.visit, play.next_morning]
+claim never uses play.next_morning except [notebook.Farewell]
 
 var listener = shortcuts.Listener()
 var shows_help = false

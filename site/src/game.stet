@@ -13,6 +13,8 @@ pub type Game { pub readonly ride: Ride, pub readonly quest: Quest?, pub readonl
 
 // A morning begins on the first bowl of noodles, just as it's being served.
 pub fn first_noodles(day: Int) -> Ride {
+  claim result.morning.value == market.simulate(day)
+
   morning = market.simulate(day)
   bowls = Thing.all.filter(thing => thing.kind == :bowl)
   servings =

@@ -2,34 +2,27 @@
 import storage
 import widgets/toasts
 import ./clock { Direction, Time }
-import ./game { Game, first_noodles }
 import ./postcards { Postcard }
 import ./scrapbook { Scrapbook }
 import ./things { Thing }
 import ./trip { Trip }
+import ./visit { Visit }
 
 live saved = storage.slot("scrapbook", Scrapbook {})
 pub live book = @saved.value
 
-// Each tab keeps its own day, so that another tab can't change the morning under the camera.
-pub var day = @saved.value.day
-pub var game = open_morning(@saved.value, @saved.value.day)
+// Each tab keeps its own visit, so that another tab can't change the morning under the camera.
+var visit = Visit(@saved.value)
 pub var is_guided = @saved.value.postcards.is_empty()
 var trip: Trip? = none
 
-// The answer to the current quest stays here once it's been reached, wherever the camera goes next.
-pub var found: Postcard? = none
-
+pub live day = @visit.day
+pub live game = @visit.game
+pub live found = @visit.found
 pub live camera = @game.ride
 pub live heading = @trip.map(it => it.direction(@camera.time))
 pub live hint = if @is_guided and @found is none { @game.next_step() } else { none }
 pub live themes_left = @book.themes_left(@day)
-
-fn open_morning(so_far: Scrapbook, number: Int) -> Game {
-  var fresh = Game(first_noodles(number))
-  fresh.set_quest(so_far.themes_left(number), so_far.things_ridden(number))
-  fresh
-}
 
 task run_clock {
   run while @trip is not none
@@ -48,15 +41,11 @@ task run_clock {
 }
 
 fn show(time: Time) {
-  @game.seek(time)
-  look_for_answer()
+  if @visit.seek(time) is some(postcard) { celebrate(postcard) }
 }
 
-fn look_for_answer() {
-  if @found is not none { return }
-  postcard = postcards.earned(@game, @day) else return
+fn celebrate(postcard: Postcard) {
   @saved.change(it => it.paste(postcard))
-  @found = postcard
 
   // On a phone, the quest's note may be scrolled out of sight.
   toasts.show("Found out! {postcard.solution}", kind: :success)
@@ -91,8 +80,7 @@ pub fn rush_to(time: Time) { set_out(time, is_rushed: true) }
 pub fn hop(onto: Thing) {
   if not @camera.is_meeting(onto) { return }
   pause()
-  @game.hop(onto)
-  look_for_answer()
+  if @visit.hop(onto) is some(postcard) { celebrate(postcard) }
   glide()
 }
 
@@ -106,20 +94,18 @@ pub action glide() {
 pub fn set_guided(wanted: Bool) { @is_guided = wanted }
 
 pub fn next_quest() {
-  @game.set_quest(@themes_left, @book.things_ridden(@day))
+  @visit.next_quest(@book)
   begin_quest()
 }
 
 pub fn next_morning() {
   tomorrow = max(@day + 1, @book.day)
   @saved.change(it => it.day = tomorrow)
-  @day = tomorrow
-  @game = open_morning(@book, tomorrow)
+  @visit = Visit(@book)
   begin_quest()
 }
 
 fn begin_quest() {
   pause()
-  @found = none
   @is_guided = false
 }

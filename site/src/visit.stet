@@ -1,0 +1,87 @@
+// One tab's visit to one morning. The page keeps all of its game in a Visit, so that these claims
+// hold whatever its handlers do.
+import ./clock { Time }
+import ./game { Game, first_noodles }
+import ./market
+import ./postcards { Postcard }
+import ./quests { Theme }
+import ./scrapbook { Scrapbook }
+import ./things { Thing }
+
+pub type Visit {
+  pub readonly day: Int,
+  pub readonly game: Game,
+  // The answer to the quest stays here once it's been reached, wherever the camera goes next.
+  pub readonly found: Postcard?,
+}
+  claim @game.ride.morning.value == market.simulate(@day)
+  claim if @found is some(postcard) {
+    postcard.day == @day
+      and @game.quest is some(quest)
+      and postcard.answers(quest, @game.ride.morning.value)
+  }
+  claim if @game.quest is some(quest) and quest.is_answered(@game.ride) { @found is not none }
+  // The morning is never swapped, and the camera leaves its thing only for one that it's meeting.
+  claim every method {
+    @day == old @day and identical(@game.ride.morning, old @game.ride.morning)
+  }
+  claim every method {
+    @game.ride.thing == old @game.ride.thing
+      or ((old @game.ride).is_meeting(@game.ride.thing) and @game.ride.time == old @game.ride.time)
+  }
+  // An answer appears only when the camera is with the person that it names.
+  claim every method {
+    if @found is some(postcard) and @found != old @found {
+      postcard.thing == @game.ride.thing and @game.ride.is_with(postcard.answer)
+    }
+  }
+
+// Opens the scrapbook's latest morning, as both a reload and "Begin the next morning" do.
+pub fn Visit.new(book: Scrapbook) -> Visit {
+  claim result.day == book.day and result.found is none
+  claim if result.game.quest is some(quest) { not book.has(book.day, quest.theme) }
+
+  var visit = Visit { day: book.day, game: Game(first_noodles(book.day)), found: none }
+  visit.next_quest(book)
+  visit
+}
+
+// Returns the quest's postcard, if this is what earned it.
+pub fn Visit.seek(edit self, time: Time) -> Postcard? {
+  claim @game.ride.time == time and @game.ride.thing == old @game.ride.thing
+  claim @game.quest == old @game.quest
+  claim if old @found is none { result == @found } else { result is none and @found == old @found }
+
+  @game.seek(time)
+  look_for_answer(@game, @day, edit @found)
+}
+
+// Returns the quest's postcard, if this is what earned it.
+pub fn Visit.hop(edit self, onto: Thing) -> Postcard? {
+  claim if old @game.ride.is_meeting(onto) { @game.ride.thing == onto }
+  claim @game.quest == old @game.quest
+  claim if old @found is none { result == @found } else { result is none and @found == old @found }
+
+  @game.hop(onto)
+  look_for_answer(@game, @day, edit @found)
+}
+
+fn look_for_answer(game: Game, day: Int, edit found: Postcard?) -> Postcard? {
+  if found is not none { return none }
+  found = postcards.earned(game, day)
+  found
+}
+
+pub fn Visit.next_quest(edit self, book: Scrapbook) {
+  claim @game.ride.thing == old @game.ride.thing and @game.ride.time == old @game.ride.time
+  claim @found is none
+  claim if @game.quest is some(quest) { not book.has(@day, quest.theme) }
+  claim if @game.quest is none {
+    every theme: Theme {
+      book.has(@day, theme) or not quests.can_ask(@game.ride, theme)
+    }
+  }
+
+  @game.set_quest(book.themes_left(@day), book.things_ridden(@day))
+  @found = none
+}
