@@ -8,7 +8,7 @@ import ./things { Thing }
 import ./trip { Trip }
 import ./visit { Visit }
 
-live saved = storage.slot("scrapbook", Scrapbook {})
+live saved = storage.slot("scrapbook", Scrapbook())
 pub live book = @saved.value
 
 // Each tab keeps its own visit, so that another tab can't change the morning under the camera.
@@ -99,8 +99,9 @@ pub fn next_quest() {
 }
 
 pub fn next_morning() {
-  tomorrow = max(@day + 1, @book.day)
-  @saved.change(it => it.day = tomorrow)
+  // A tab that was asleep may not have heard of the newest scrapbook, which only `change` sees.
+  today = @day
+  @saved.change(it => it.turn_past(today))
   @visit = Visit(@book)
   begin_quest()
 }

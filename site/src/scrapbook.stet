@@ -5,8 +5,21 @@ import ./quests { Theme }
 import ./things { Thing }
 
 // `day` is the latest morning that's been begun.
-pub data Scrapbook { day: Int = 1, postcards: List<Postcard> = [] }
+pub type Scrapbook { pub readonly day: Int = 1, pub readonly postcards: List<Postcard> = [] }
+  // It never goes back to an earlier morning, or loses a postcard.
+  claim every method { @day >= old @day }
+  claim every method { @postcards[..old @postcards.size] == old @postcards }
+
 pub Scrapbook is Json
+
+pub fn Scrapbook.new() -> Scrapbook { Scrapbook {} }
+
+// Begins the morning after this one, unless another tab has already begun a later one.
+pub fn Scrapbook.turn_past(edit self, finished: Int) {
+  claim @day == if old @day > finished { old @day } else { finished + 1 }
+
+  @day = max(@day, finished + 1)
+}
 
 pub fn Scrapbook.has(self, day: Int, theme: Theme) -> Bool {
   @postcards.any(postcard => postcard.day == day and postcard.theme == theme)
@@ -14,6 +27,7 @@ pub fn Scrapbook.has(self, day: Int, theme: Theme) -> Bool {
 
 // If two tabs answer the same quest, the first postcard is the one that's kept.
 pub fn Scrapbook.paste(edit self, postcard: Postcard) {
+  claim @day == old @day
   claim @postcards
     == if old @has(postcard.day, postcard.theme) {
       old @postcards

@@ -1,8 +1,19 @@
 // The steps that the page tests share.
-import test_tabs { BrowserTab, becomes_true, css, open_tab }
+import json
+import test_tabs { BrowserTab, becomes_true, css, open_blank_tab, open_tab }
+import ./scrapbook { Scrapbook }
 
 pub fn open_market() -> BrowserTab {
   tab = open_tab("/")
+  tab.set_frame_rate(10)
+  tab
+}
+
+// Comes back to the market with this scrapbook already saved.
+pub fn open_with(book: Scrapbook) -> BrowserTab {
+  tab = open_blank_tab()
+  tab.store(:local, "scrapbook", json.encode(book))
+  tab.visit("/")
   tab.set_frame_rate(10)
   tab
 }
