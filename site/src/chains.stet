@@ -109,3 +109,12 @@ pub proof fn lead_in(morning: Morning, first: Hop, hops: [Hop], to: Thing) {
 
   if hops.last() is some(last) { lead_in(morning, first, hops[..hops.size - 1], last.from) }
 }
+
+pub proof fn starts_with_a_meeting(morning: Morning, from: Thing, hops: [Hop], to: Thing) {
+  require hops.size > 0 and leads(morning, from, hops, to)
+  claim morning.meet(hops[0].beat, from, hops[0].onto)
+
+  if hops.size > 1 {
+    starts_with_a_meeting(morning, from, hops[..hops.size - 1], hops[hops.size - 1].from)
+  }
+}

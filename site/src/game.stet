@@ -84,7 +84,17 @@ fn way_to(ride: Ride, thing: Thing) -> List<Hop> {
 pub type Step = go_to(Hop) | hop(Thing) | run(Direction)
 
 pub fn Game.next_step(self) -> Step? {
+  // A hint can always be followed.
+  claim match result {
+    none => @quest is none
+    some(:hop(thing)) => @ride.is_meeting(thing)
+    some(:go_to(hop)) => @ride.morning.meet(hop.beat, @ride.thing, hop.onto)
+    some(:run(direction)) =>
+      @quest is some(asked) and asked.thing == @ride.thing and asked.theme.direction == direction
+  }
+
   quest = try @quest
   next = @way.first() else return Step.run(quest.theme.direction)
+  proof chains.starts_with_a_meeting(@ride.morning.value, @ride.thing, @way, quest.thing)
   if @ride.is_meeting(next.onto) { Step.hop(next.onto) } else { Step.go_to(next) }
 }

@@ -130,6 +130,9 @@ pub proof fn changes_hands_only_by_touch(morning: Morning, beat: Beat, thing: Th
 // The beats in which the thing changes hands, in order.
 pub fn Morning.handovers(self, thing: Thing) -> List<Beat> {
   claim every beat: Beat { result.has(beat) == @changes_hands(beat, thing) }
+  claim every later in 0..result.size {
+    every earlier in 0..later { result[earlier] < result[later] }
+  }
 
   var found = List<Beat>()
   for beat in 0..beats {

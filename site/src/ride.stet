@@ -53,6 +53,12 @@ pub fn Ride.is_meeting(self, other: Thing) -> Bool {
   clock.hands_are_joined(@time) and @morning.meet(beat_at(@time), @thing, other)
 }
 
+// Chains are made of the record's meetings, so the camera has to be able to use every one of them.
+pub proof fn can_hop_at_every_meeting(ride: Ride, beat: Beat, other: Thing) {
+  require ride.time == middle_of(beat)
+  claim ride.is_meeting(other) == ride.morning.meet(beat, ride.thing, other)
+}
+
 // Returns false, and stays put, unless the two things are meeting at this moment.
 pub fn Ride.hop(edit self, onto: Thing) -> Bool {
   claim result == old @is_meeting(onto)
@@ -71,8 +77,21 @@ pub fn Ride.hop(edit self, onto: Thing) -> Bool {
   true
 }
 
+spec fn Ride.is_stop(self, time: Time) -> Bool {
+  time == middle_of(beat_at(time)) and @morning.changes_hands(beat_at(time), @thing)
+}
+
 // The thing's next handover in that direction, or else that end of the morning.
 pub fn Ride.next_stop(self, direction: Direction) -> Time {
+  claim match direction {
+    :backward => result == 0 or (result < @time and @is_stop(result))
+    :forward => result == clock.closing or (result > @time and @is_stop(result))
+  }
+
+  claim every time: Time {
+    if min(@time, result) < time < max(@time, result) { not @is_stop(time) }
+  }
+
   stops = @morning.handovers(@thing).map(middle_of)
   match direction {
     :backward => stops.last_where(stop => stop < @time) else 0
