@@ -15,6 +15,11 @@ import ./words
 const sight = 820.0
 
 pub view Stage(ride: Ride, is_gliding: Bool, on.hop: Thing) {
+  // A picture that went by the real clock, or by chance, wouldn't rewind.
+  claim never uses Clock
+  claim never uses Window.next_frame
+  claim never uses Random
+
   live seen = Scene(ride)
 
   <div class="stage" class.gliding={is_gliding}>

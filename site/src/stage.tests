@@ -1,0 +1,105 @@
+// Rewinding has to show the very same morning, so these tests compare the whole picture.
+import test_tabs { BoundingBox, BrowserTab, css, wait }
+import ./player { book_after }
+import ./visitor { go_to, open_market, open_with, open_without_motion, shown }
+
+with test_tabs
+
+// `shapes` has the outline of all that's drawn, down to the noodles, the arms and the ducks.
+data Sight { words: Text, tints: List<Text>, shapes: List<BoundingBox> }
+
+fn look(tab: BrowserTab) -> Sight {
+  // This comes first because it moves the test to Chromium, where the rest is quicker.
+  shapes = tab.bounding_boxes(css(".stage :is(path, rect, circle, ellipse, text)"))
+  Sight {
+    words: shown(tab, ".clock, .speech, .riding, .hop"),
+    tints: tints_in(tab, ".stage > svg"),
+    shapes,
+  }
+}
+
+const tinted = ":is([opacity], [stop-color], :has([opacity], [stop-color])):not(.boat, .thing)"
+
+// The gradients and see-through layers, which make the sky and the light. A tab gives only one
+// element's attribute at a time, so this walks down to each.
+fn tints_in(tab: BrowserTab, path: Str) -> List<Text> {
+  var tints = ["opacity", "fill", "stop-color"].filter_map(name => tab.attribute(css(path), name))
+  for n in 1..=tab.count(css("{path} > {tinted}")) {
+    tints += tints_in(tab, "{path} > :nth-child({n} of {tinted})")
+  }
+
+  tints
+}
+
+fn expect_to_see(tab: BrowserTab, before: Sight) {
+  now = look(tab)
+  expect now.words == before.words
+  expect now.tints == before.tints
+  expect now.shapes == before.shapes
+}
+
+// Rides from dawn to closing time and back, and returns what was seen at each stop but the last.
+fn ride_there_and_back(tab: BrowserTab) -> List<Sight> {
+  go_to(tab, "6:00")
+  var sights = List<Sight>()
+  while tab.is_enabled("Forward") {
+    sights.push(look(tab))
+    tab.click("Forward")
+  }
+
+  for before in reverse sights {
+    tab.click("Rewind")
+    expect_to_see(tab, before)
+  }
+
+  sights
+}
+
+test "a bowl sees the same at every stop on the way back" {
+  set_time_limit(240s)
+  tab = open_with(book_after(each(1, 2), 0))
+  tab.set_reduced_motion(true)
+  sights = ride_there_and_back(tab)
+
+  // The comparison would mean nothing if these didn't change as the morning went on.
+  (dawn, serving) = (sights[0], sights[2])
+  expect dawn.words != serving.words and dawn.tints != serving.tints
+  expect dawn.shapes != serving.shapes
+}
+
+test "a rumor shrinks on the way back just as it grew" {
+  set_time_limit(240s)
+  tab = open_without_motion()
+  go_to(tab, "6:37")
+  tab.click("Hop onto the fish rumor")
+  wait(1s)
+  sights = ride_there_and_back(tab)
+  expect sights[1].words.contains("A catfish bumped my paddle.")
+  expect sights[5].words.contains("A catfish is running the ferry now!")
+}
+
+test "between stops, the slider shows the same from either side" {
+  set_time_limit(240s)
+  tab = open_with(book_after(3, 0))
+  times = ["6:10", "6:26", "6:41", "7:30"]
+  sights = times.map(time => {
+    go_to(tab, time)
+    look(tab)
+  })
+
+  go_to(tab, "9:00")
+  for n, time in reverse times {
+    go_to(tab, time)
+    expect_to_see(tab, sights[n])
+  }
+}
+
+test "a running clock rewinds to the same picture too" {
+  set_time_limit(240s)
+  tab = open_market()
+  before = look(tab)
+  visitor.ride(tab, "Forward")
+  expect tab.count(css("[data-thing=red_bowl] .noodles")) == 0
+  visitor.ride(tab, "Rewind")
+  expect_to_see(tab, before)
+}
