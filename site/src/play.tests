@@ -1,18 +1,85 @@
-// These tests go from one morning to the next, with reloads and other tabs.
+// These tests hold the page to its Visit, on later mornings, and across reloads and other tabs.
 import json
-import test_tabs { BrowserTab, css }
+import test_tabs { BrowserTab, css, wait }
 import ./game { first_noodles }
-import ./player { book_after }
-import ./visitor { go_to, open_market, open_with, shown }
+import ./player { book_after, solve }
+import ./quest_words
+import ./quests { Theme }
+import ./ride { Ride }
+import ./visitor { follow_the_hints, go_to, open_market, open_with, shown }
 import ./words
 
 with test_tabs
 
-fn expect_opening_of(tab: BrowserTab, number: Int) {
-  ride = first_noodles(number)
-  expect shown(tab, ".quest .eyebrow") == "Morning {number} · Quest 1 of 6"
+fn expect_camera(tab: BrowserTab, ride: Ride) {
   expect shown(tab, ".clock, .riding h2, .riding p")
     == "{clock.label(ride.time)} | Riding the {ride.thing.title} | {words.whereabouts(ride)}"
+}
+
+fn expect_opening_of(tab: BrowserTab, number: Int) {
+  expect shown(tab, ".quest .eyebrow") == "Morning {number} · Quest 1 of 6"
+  expect_camera(tab, first_noodles(number))
+}
+
+test "on a later morning too, each quest begins just where the last one ended" {
+  set_time_limit(120s)
+  (number, answered) = each((2, 0), (9, 3))
+  var pasted = book_after(number, answered)
+  var expected = Visit(pasted)
+  tab = open_with(pasted)
+  tab.set_reduced_motion(true)
+  for _ in answered..Theme.all.size {
+    quest = copy expected.game.quest else panic("there's no quest")
+    expect shown(tab, ".clue") == quest_words.clue(quest)
+
+    follow_the_hints(tab)
+    postcard = solve(edit expected)
+    expect shown(tab, ".solution, .provenance") == "{postcard.solution} | {postcard.provenance}"
+
+    tab.click(css(".quest button"))
+    expect_camera(tab, expected.game.ride)
+    pasted.paste(postcard)
+    expected.next_quest(pasted)
+  }
+
+  expect shown(tab, ".farewell h2") == "Every question answered"
+  expect tab.stored(:local, "scrapbook") == json.encode(pasted)
+}
+
+test "the next quest begins where the camera has wandered to, and stops its clock" {
+  tab = open_market()
+  tab.click("Hop onto the plump lime")
+  go_to(tab, "6:03")
+  tab.click("Hop onto the sooty coin")
+  go_to(tab, "7:00")
+  tab.click("Forward")
+  tab.click("Next quest")
+  wait(2s)
+  expect shown(tab, ".clock, .riding h2") == "7:00 | Riding the sooty coin"
+}
+
+test "after the last quest, the camera still hops and rides" {
+  tab = open_with(book_after(1, 6))
+  tab.click("Hop onto the plump lime")
+  go_to(tab, "6:03")
+  expect shown(tab, ".riding p") == "Fon hands it to Auntie Dao."
+  expect tab.is_visible("Scrapbook (6)") and tab.count(css(".toast")) == 0
+}
+
+test "a morning ends early if there's nothing left to ask about" {
+  // Only one rumor goes far enough on this morning, and the camera is on it after the first quest.
+  var pasted = book_after(714, 0)
+  for postcard in book_after(714, 6).postcards {
+    if postcard.thing.kind != :rumor { pasted.paste(postcard) }
+  }
+
+  tab = open_with(pasted)
+  tab.set_reduced_motion(true)
+  follow_the_hints(tab)
+  tab.click("Next quest")
+  expect shown(tab, ".farewell h2") == "No more quests lead from here"
+  tab.click("Begin the next morning")
+  expect_opening_of(tab, 715)
 }
 
 test "the next morning is the same one before a reload and after it" {

@@ -22,6 +22,28 @@ test "every thing is in the scene exactly once" {
   }
 }
 
+test "a thing is drawn in its holder's boat, or passing over two prows that touch" {
+  record = Frozen.of(market.simulate(each(1..=5)))
+  for beat in 0..morning.beats {
+    scene = Scene(Ride(record, :red_bowl, middle_of(beat)))
+    boats = Map.of(scene.boats, it => (it.person, it.at))
+    for holder in scene.boats {
+      for stowed in holder.cargo {
+        expect record.after(beat).holder(stowed.thing) == holder.person
+        expect (stowed.at.x - holder.at.x).abs() < 120.0 and stowed.at.y < holder.at.y
+      }
+    }
+
+    // A boat is 240 long, and each rocks up and down by 1.5.
+    for passed in scene.passing {
+      giver = boats.get(record.giver(beat, passed.thing)) else panic("the giver isn't drawn")
+      taker = boats.get(record.taker(beat, passed.thing)) else panic("the taker isn't drawn")
+      expect (giver.x - taker.x).abs() == 240.0 and (giver.y - taker.y).abs() <= 3.0
+      expect passed.at.x.is_near((giver.x + taker.x) / 2.0, 20.0)
+    }
+  }
+}
+
 test "a thing never jumps, even from one beat to the next" {
   record = market.simulate(1)
   for thing in Thing.all {
