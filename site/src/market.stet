@@ -177,7 +177,6 @@ fn Market.trade(edit self, take berths: Berths, offers: [Offer]) {
   start = copy @morning.latest()
   @morning.record(berths, offers)
   for at, thing in Thing.all {
-    invariant @pasts.size == Thing.all.size
     invariant every other: Thing {
       @pasts[Int(other)].owners
         == if Int(other) < at { @morning.owners(other) } else { old @morning.owners(other) }

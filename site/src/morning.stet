@@ -71,9 +71,11 @@ pub data Offer { thing: Thing, taker: Person }
 // If the thing is offered to any boats that touch its own, one of them gets it. Otherwise it stays.
 spec fn is_settled(start: Snapshot, end: Snapshot, offers: [Offer], thing: Thing) -> Bool {
   giver = start.holder(thing)
-  if any offer in offers {
+  is_offered = any offer in offers {
     offer.thing == thing and stay_touching(start, end, giver, offer.taker)
-  } {
+  }
+
+  if is_offered {
     end.holder(thing) != giver and offers.has(Offer { thing, taker: end.holder(thing) })
   } else {
     end.holder(thing) == giver
@@ -98,9 +100,7 @@ pub fn Morning.record(edit self, take berths: Berths, offers: [Offer]) {
 
   start = copy @latest()
   var end = Snapshot { berths, holders: start.holders }
-  for at, offer in offers {
-    invariant every thing: Thing { is_settled(start, end, offers[..at], thing) }
-
+  for offer in offers {
     if stay_touching(start, end, start.holder(offer.thing), offer.taker) {
       end.holders[Int(offer.thing)] = offer.taker
     }
