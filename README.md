@@ -29,17 +29,40 @@ Lying in the same boat isn't a meeting. A rumor is a thing too, held by the last
 
 | Rule | Proved | Only tested |
 |-|-|-|
-| Every thing has exactly one holder. | In a morning's record, each thing is always in one boat's cargo, and in no other. | That each thing is drawn once, and moves without jumping. |
-| Things change hands only between boats that touch. | In any record, the two boats lie still in neighboring berths of one lane for the whole handover. | That an offer between touching boats is taken, and that such boats are drawn prow to prow. |
-| Rewinding shows the very same morning. | Moving the clock, hopping and setting a quest never change the record. Moving the clock away and back leaves the camera and its quest exactly as they were. | That boats and things are drawn where they were before, and that a day always gets the same morning. |
-| A quest is set only when a chain of meetings leads to the answer. | While there's a quest, there's a chain from the camera's thing to the quest's, however far you stray. Riding that thing to dawn or to closing time, as the quest asks, answers it, and the answer is the person who then holds it. | That quests do get set: days 1 to 100 are each played through all six. The wording of the clues and answers. |
-| The camera hops only at a meeting. | A hop succeeds just when the two things are meeting, and they're then in one boat or in two that touch. | How long a meeting lasts, and that the page offers the right hops. |
+| Every thing has exactly one holder. | In a morning's record, each thing is always in one boat's cargo, and in no other. The owners that the simulation goes by are the record's. | That each thing is drawn once, in its holder's boat, and moves without jumping. |
+| Things change hands only between boats that touch. | In any record, the two boats lie still in neighboring berths of one lane for the whole handover. A thing that's offered to such boats goes to one of them, and nothing else changes hands. | That the simulation offers things only to such boats, and that they're drawn prow to prow. |
+| Rewinding shows the very same morning. | A tab's record is always the one that its morning's number gives. Moving the clock, hopping and setting a quest change neither. Moving the clock away and back leaves the camera and its quest exactly as they were, though an answer that's found on the way is kept. | That the picture's shapes, its sky and its words are the same on the way back, on mornings 1 to 3. That a reload opens the same number. |
+| A quest is set only when a chain of meetings leads to the answer. | While there's a quest, there's a chain from the camera's thing to the quest's, however far you stray. Its clue is a meeting of that thing that really happens, and every hint can be followed. Riding that thing to dawn or to closing time, as the quest asks, answers it. | That the hints get there, by a shortest chain. The wording of clues and hints. |
+| An answer is true, and has to be reached. | It's the person who holds the thing at that end of the morning. It appears only when the camera is on the thing, and that person holds it or is handing it over. | That it's the right end for the question, so that a gardener grew the garnish and a potter made the bowl. The postcard's words and chart. |
+| The quests don't run out early. | A new quest is on a question that the scrapbook lacks for that morning. There is one whenever a chain leads to another thing that suits such a question. | Which things suit a question, and which is preferred. That days 1 to 100 have all six in order, with or without reloads, if you follow the hints. |
+| The camera hops only at a meeting. | A hop succeeds just when the two things are meeting, and they're then in one boat or in two that touch. Every meeting allows one. Moving the clock and setting a quest leave the camera on its thing. | How long a meeting lasts, and that the page offers the right hops. |
+| The scrapbook only grows. | Pasting a postcard or beginning a morning keeps every earlier postcard, and never turns the day back. | Saving and loading it, with several tabs too. |
 
-It's also proved that the search finds a chain whenever there is one, that a running clock never
-passes the time that it's bound for, and that pasting a postcard keeps all the earlier ones.
+It's also proved that the search finds a chain whenever there is one, that Forward and Rewind aim
+for the thing's very next handover or else the morning's end, and that a running clock never passes
+the time that it's bound for.
 
-Everything else is at most tested. That includes that the chain is a shortest one, the market's
-customs and steering, saving, and the page's controls, hints and charts.
+### Where the proofs stop
+
+They reach as far as `Visit`, the one value that holds a tab's day, camera, quest and answer. The
+compiler checks what the page may do around it:
+
+- Only a page load and `play.next_morning` open a morning, and only the farewell note calls that
+  (app.stet).
+- The picture can't read the real clock, random numbers or `play`'s state (stage.stet and
+  package.stet).
+
+Two things are left to the page tests. One is that the handlers make the right calls: `play` could
+still put back an old copy of its visit, or replace the scrapbook. The other is what the views draw,
+since a view could remember something in a var of its own.
+
+A proof says nothing about a call that panics or never ends, and those about `Visit` assume that the
+simulation returns. That's tested on days 1 to 100 and on random ones. The ranges of numbers and
+indexes are checked at run time wherever they aren't proved. Everything else is at most tested,
+including the market's customs and steering, and the page's controls and charts.
+
+A browser has no lock on its storage, so if two tabs save within a few milliseconds, one's change
+may be lost.
 
 ## The code
 
@@ -47,13 +70,13 @@ It's all in site/src.
 
 | Part | Files |
 |-|-|
-| The rules | `morning`, `canal`, `clock`, `chains`, `ride`, `trip`, `quests`, `game` |
+| The rules | `morning`, `canal`, `clock`, `chains`, `ride`, `trip`, `quests`, `game`, `visit` |
 | The simulation | `market`, `dawn`, `deals`, `steering`, and the tables in `cast`, `things` and `rumors` |
 | From the record to pictures and words | `geometry`, `scene`, `journeys`, `words`, `quest_words` |
 | The state, and what's saved | `play`, `postcards`, `scrapbook` |
 | The views | `app`, `stage`, `dock`, `timeline`, `notebook`, `quest_note`, `chart`, `album`, `help`, `keys`, `leaflet` and art/ |
 
-The page tests name events of the first morning, so a change to the simulation means updating them.
+The tests name events of mornings 1 and 714, so a change to the simulation means updating them.
 
 The page uses Stet's look, icons, dialog, toasts, tooltips and shortcuts. It leaves out
 extra/zoomable, since a picture that could be panned would free the camera from its thing.

@@ -1,5 +1,5 @@
-// One tab's visit to one morning. The page keeps all of its game in a Visit, so that these claims
-// hold whatever its handlers do.
+// One tab's visit to one morning. The page keeps all of its game in a Visit, so that its handlers
+// are held to these claims.
 import ./clock { Time }
 import ./game { Game, first_noodles }
 import ./market
