@@ -1,5 +1,5 @@
 import test_tabs { BrowserTab, css }
-import ./visitor { go_to, open_market, shown }
+import ./visitor { go_to, kill_and_reopen, open_market, shown }
 
 with test_tabs
 
@@ -67,4 +67,11 @@ test "a scrapbook that can't be read is begun again" {
   tab.reload()
   trace_the_lime(tab)
   expect tab.is_visible("Scrapbook (1)")
+}
+
+test "a postcard outlasts a browser that's killed" {
+  tab = open_market()
+  trace_the_lime(tab)
+  kill_and_reopen(tab)
+  expect shown(tab, ".album button") == "Scrapbook (1)"
 }

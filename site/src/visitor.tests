@@ -51,3 +51,10 @@ pub fn follow_the_hints(tab: BrowserTab) {
 
   panic("the hints lead nowhere")
 }
+
+// A browser that's killed forgets its last minute of saves, except in `:unsent`. This forgets every
+// one, and opens the page again.
+pub fn kill_and_reopen(tab: BrowserTab) {
+  for key in tab.stored_keys(:local) { tab.store(:local, key, none, is_heard: false) }
+  tab.reload()
+}
