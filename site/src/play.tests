@@ -6,7 +6,9 @@ import ./player { book_after, solve }
 import ./quest_words
 import ./quests { Theme }
 import ./ride { Ride }
-import ./visitor { follow_the_hints, go_to, open_market, open_with, shown }
+import ./visitor {
+  follow_the_hints, go_to, kill_and_reopen, open_market, open_with, shown, slide_to_the_answer,
+}
 import ./words
 
 with test_tabs
@@ -140,4 +142,26 @@ test "tabs that answer different quests each add a postcard, even if one was asl
   tab.click("Scrapbook (2)")
   expect shown(tab, ".postcard .solution")
     == "The sooty coin ends up with Heng. | Fon grew the plump lime."
+}
+
+type Interruption = nothing | reload | kill
+
+test "each postcard and each new morning is kept, however the visits end" {
+  set_time_limit(240s)
+  tab = open_with(book_after(1, 5))
+  for (kept, interruption) in [
+    ("Morning 1 | Scrapbook (6)", each(Interruption.all)),
+    ("Morning 2 · Quest 1 of 6 | Scrapbook (6)", each(Interruption.all)),
+    ("Morning 2 · Quest 2 of 6 | Scrapbook (7)", each(Interruption.all)),
+  ] {
+    if tab.count(css(".quest")) == 1 { slide_to_the_answer(tab) }
+    tab.click(css(".quest button, .farewell button"))
+    match interruption {
+      :nothing => {}
+      :reload => tab.reload()
+      :kill => kill_and_reopen(tab)
+    }
+
+    expect shown(tab, ".quest .eyebrow, .farewell .eyebrow, .album button") == kept
+  }
 }

@@ -52,6 +52,22 @@ pub fn follow_the_hints(tab: BrowserTab) {
   panic("the hints lead nowhere")
 }
 
+// Follows the hints by the slider, which needs neither a running clock nor Chromium.
+pub fn slide_to_the_answer(tab: BrowserTab) {
+  if not tab.is_checked("Show the way") { tab.click("Show the way") }
+  for _ in 0..30 {
+    if tab.count(css(".solved")) == 1 { return }
+    match shown(tab, ".hint").cut(',').0.split(' ').list() {
+      ["Go", "to", time] => go_to(tab, time)
+      ["Go", "forward", ..] => go_to(tab, "9:00")
+      ["Rewind", ..] => go_to(tab, "6:00")
+      else => tab.click(css(".hop.hinted"))
+    }
+  }
+
+  panic("the hints lead nowhere")
+}
+
 // A browser that's killed forgets its last minute of saves, except in `:unsent`. This forgets every
 // one, and opens the page again.
 pub fn kill_and_reopen(tab: BrowserTab) {
