@@ -15,6 +15,10 @@ The scrapbook and the morning's number are kept in your browser. A reload puts y
 morning's first bowl, with a fresh quest on the first question that you haven't answered. If your
 device asks for reduced motion, the clock jumps from stop to stop.
 
+If the browser crashes, the latest postcards come back a moment after the page opens, so it may
+first ask a question that you've already answered. So may a second tab. A question keeps the first
+postcard that it got.
+
 It's written in Stet, whose pages are experimental, and it has been tried only in Chromium.
 
     stet run --watch    # serves the page
@@ -36,7 +40,7 @@ Lying in the same boat isn't a meeting. A rumor is a thing too, held by the last
 | An answer is true, and has to be reached. | It's the person who holds the thing at that end of the morning. It appears only when the camera is on the thing, and that person holds it or is handing it over. | That it's the right end for the question, so that a gardener grew the garnish and a potter made the bowl. The postcard's words and chart. |
 | The quests don't run out early. | A new quest is on a question that the scrapbook lacks for that morning. There is one whenever a chain leads to another thing that suits such a question. | Which things suit a question, and which is preferred. That days 1 to 100 have all six in order, with or without reloads, if you follow the hints. |
 | The camera hops only at a meeting. | A hop succeeds just when the two things are meeting, and they're then in one boat or in two that touch. Every meeting allows one. Moving the clock and setting a quest leave the camera on its thing. | How long a meeting lasts, and that the page offers the right hops. |
-| The scrapbook only grows. | Pasting a postcard or beginning a morning keeps every earlier postcard, and never turns the day back. | Saving and loading it, with several tabs too. |
+| The scrapbook only grows. | Pasting a postcard or beginning a morning keeps every earlier postcard, and never turns the day back. Joining two copies gives a postcard for each question that either has answered, and no others. | Saving and loading it, with several tabs and a killed browser too. |
 
 It's also proved that the search finds a chain whenever there is one, that Forward and Rewind aim
 for the thing's very next handover or else the morning's end, and that a running clock never passes
@@ -51,10 +55,11 @@ compiler checks what the page may do around it:
   (app.stet).
 - The picture can't read the real clock, random numbers or `play`'s state (stage.stet and
   package.stet).
+- Only `shelf.add`, which joins what it's given to what's there, saves anything (app.stet).
 
 Two things are left to the page tests. One is that the handlers make the right calls: `play` could
-still put back an old copy of its visit, or replace the scrapbook. The other is what the views draw,
-since a view could remember something in a var of its own.
+still put back an old copy of its visit, or forget to save. The other is what the views draw, since
+a view could remember something in a var of its own.
 
 A proof says nothing about a call that panics or never ends, and those about `Visit` assume that the
 simulation returns. That's tested on days 1 to 100 and on random ones. The ranges of numbers and
@@ -73,7 +78,7 @@ It's all in site/src.
 | The rules | `morning`, `canal`, `clock`, `chains`, `ride`, `trip`, `quests`, `game`, `visit` |
 | The simulation | `market`, `dawn`, `deals`, `steering`, and the tables in `cast`, `things` and `rumors` |
 | From the record to pictures and words | `geometry`, `scene`, `journeys`, `words`, `quest_words` |
-| The state, and what's saved | `play`, `postcards`, `scrapbook` |
+| The state, and what's saved | `play`, `postcards`, `scrapbook`, `shelf` |
 | The views | `app`, `stage`, `dock`, `timeline`, `notebook`, `quest_note`, `chart`, `album`, `help`, `keys`, `leaflet` and art/ |
 
 The tests name events of mornings 1 and 714, so a change to the simulation means updating them.

@@ -9,6 +9,7 @@ import ./keys { Action }
 import ./market
 import ./notebook { Notebook }
 import ./play
+import ./shelf
 import ./stage { Stage }
 import ./visit { Visit }
 
@@ -17,6 +18,9 @@ import ./visit { Visit }
 claim never uses market.simulate except [Visit.new]
 claim never uses Visit.new except [play.visit, play.next_morning]
 claim never uses play.next_morning except [notebook.Farewell]
+
+// The page saves only by adding to the scrapbook, so no handler can replace it.
+claim never uses Storage.set except [shelf.add]
 
 var listener = shortcuts.Listener()
 var shows_help = false

@@ -1,19 +1,17 @@
 // The page's state, and everything that changes it.
-import storage
 import widgets/toasts
 import ./clock { Direction, Time }
 import ./postcards { Postcard }
-import ./scrapbook { Scrapbook }
+import ./shelf
 import ./things { Thing }
 import ./trip { Trip }
 import ./visit { Visit }
 
-live saved = storage.slot("scrapbook", Scrapbook())
-pub live book = @saved.value
+pub live book = shelf.book
 
 // Each tab keeps its own visit, so that another tab can't change the morning under the camera.
-var visit = Visit(@saved.value)
-pub var is_guided = @saved.value.postcards.is_empty()
+var visit = Visit(@book)
+pub var is_guided = @book.postcards.is_empty()
 var trip: Trip? = none
 
 pub live day = @visit.day
@@ -45,7 +43,9 @@ fn show(time: Time) {
 }
 
 fn celebrate(postcard: Postcard) {
-  @saved.change(it => it.paste(postcard))
+  var pasted = copy @book
+  pasted.paste(postcard)
+  shelf.add(pasted)
 
   // On a phone, the quest's note may be scrolled out of sight.
   toasts.show("Found out! {postcard.solution}", kind: :success)
@@ -99,9 +99,9 @@ pub fn next_quest() {
 }
 
 pub fn next_morning() {
-  // A tab that was asleep may not have heard of the newest scrapbook, which only `change` sees.
-  today = @day
-  @saved.change(it => it.turn_past(today))
+  var turned = copy @book
+  turned.turn_past(@day)
+  shelf.add(turned)
   @visit = Visit(@book)
   begin_quest()
 }

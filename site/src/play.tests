@@ -10,6 +10,7 @@ import ./visitor {
   follow_the_hints, go_to, kill_and_reopen, open_market, open_with, shown, slide_to_the_answer,
 }
 import ./words
+import ./scrapbook { Scrapbook }
 
 with test_tabs
 

@@ -38,6 +38,16 @@ pub fn Scrapbook.paste(edit self, postcard: Postcard) {
   if not @has(postcard.day, postcard.theme) { @postcards.push(postcard) }
 }
 
+// Catches up with another copy of the scrapbook.
+pub fn Scrapbook.take_in(edit self, other: Scrapbook) {
+  claim @day == max(old @day, other.day)
+  claim every postcard in other.postcards { @has(postcard.day, postcard.theme) }
+  claim every postcard in @postcards { (old @postcards).has(postcard) or other.postcards.has(postcard) }
+
+  @day = max(@day, other.day)
+  for postcard in other.postcards { @paste(postcard) }
+}
+
 pub fn Scrapbook.themes_left(self, day: Int) -> List<Theme> {
   Theme.all.filter(theme => not @has(day, theme))
 }
