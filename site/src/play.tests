@@ -69,20 +69,37 @@ test "after the last quest, the camera still hops and rides" {
   expect tab.is_visible("Scrapbook (6)") and tab.count(css(".toast")) == 0
 }
 
-test "a morning ends early if there's nothing left to ask about" {
-  // Only one rumor goes far enough on this morning, and the camera is on it after the first quest.
+// Only one rumor goes far enough on morning 714, and this leaves the camera on it, with one of its
+// two questions still to be asked.
+fn open_on_the_only_rumor() -> BrowserTab {
   var pasted = book_after(714, 0)
   for postcard in book_after(714, 6).postcards {
     if postcard.thing.kind != :rumor { pasted.paste(postcard) }
   }
 
   tab = open_with(pasted)
-  tab.set_reduced_motion(true)
-  follow_the_hints(tab)
+  slide_to_the_answer(tab)
   tab.click("Next quest")
+  tab
+}
+
+test "a morning ends early if there's nothing left to ask about" {
+  tab = open_on_the_only_rumor()
   expect shown(tab, ".farewell h2") == "No more quests lead from here"
   tab.click("Begin the next morning")
   expect_opening_of(tab, 715)
+}
+
+test "a question about the camera's own thing is asked once it has hopped off" {
+  set_time_limit(120s)
+  tab = open_on_the_only_rumor()
+  visitor.ride(tab, css(".mark:first-child"))
+  tab.click(css(".hop:first-of-type"))
+  expect shown(tab, ".farewell h2") != "No more quests lead from here"
+
+  tab.click("Next quest")
+  slide_to_the_answer(tab)
+  expect tab.is_visible("Scrapbook (6)")
 }
 
 test "the next morning is the same one before a reload and after it" {
