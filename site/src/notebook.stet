@@ -17,7 +17,7 @@ view Farewell() {
   <section class="note farewell">
     <p class="eyebrow">"Morning {play.day}"</p>
     <h2>
-      if play.themes_left.is_empty() {
+      if play.outlook == :all_answered {
         "Every question answered"
       } else {
         "No more quests lead from here"

@@ -21,6 +21,7 @@ pub live camera = @game.ride
 pub live heading = @trip.map(it => it.direction(@camera.time))
 pub live hint = if @is_guided and @found is none { @game.next_step() } else { none }
 pub live themes_left = @book.themes_left(@day)
+pub live outlook = @visit.outlook(@book)
 
 task run_clock {
   run while @trip is not none

@@ -17,7 +17,7 @@ pub table Theme | question: Str                  | direction: Direction | hops: 
   tall_tale     | "How tall does the tale grow?" | :forward             | 3
 }
 
-fn Theme.suits(self, morning: Morning, thing: Thing) -> Bool {
+pub fn Theme.suits(self, morning: Morning, thing: Thing) -> Bool {
   handovers = morning.handovers(thing).size
   match self {
     // It's only a garnish once it has passed a grocer and a cook, and gone into a bowl.

@@ -42,7 +42,9 @@ pub fn Scrapbook.paste(edit self, postcard: Postcard) {
 pub fn Scrapbook.take_in(edit self, other: Scrapbook) {
   claim @day == max(old @day, other.day)
   claim every postcard in other.postcards { @has(postcard.day, postcard.theme) }
-  claim every postcard in @postcards { (old @postcards).has(postcard) or other.postcards.has(postcard) }
+  claim every postcard in @postcards {
+    (old @postcards).has(postcard) or other.postcards.has(postcard)
+  }
 
   @day = max(@day, other.day)
   for postcard in other.postcards { @paste(postcard) }

@@ -85,3 +85,22 @@ pub fn Visit.next_quest(edit self, book: Scrapbook) {
   @game.set_quest(book.themes_left(@day), book.things_ridden(@day))
   @found = none
 }
+
+// What's left of the morning, from where the camera is now. A quest is never about the camera's own
+// thing, so one that would be has to wait for a hop.
+pub type Outlook = all_answered | another_quest | after_a_hop | out_of_reach
+
+pub fn Visit.outlook(self, book: Scrapbook) -> Outlook {
+  spec ride = @game.ride
+  claim (result == :all_answered) == every theme: Theme { book.has(@day, theme) }
+  claim (result == :another_quest)
+    == any theme: Theme { not book.has(@day, theme) and quests.can_ask(ride, theme) }
+
+  // Nobody is sent on to the next morning while a postcard could still be earned.
+  claim (result is :another_quest | :after_a_hop) == any theme: Theme {
+    not book.has(@day, theme)
+      and (quests.can_ask(ride, theme) or theme.suits(ride.morning.value, ride.thing))
+  }
+
+  if book.themes_left(@day).is_empty() { :all_answered } else { :out_of_reach }
+}
