@@ -17,16 +17,24 @@ view Farewell() {
   <section class="note farewell">
     <p class="eyebrow">"Morning {play.day}"</p>
     <h2>
-      if play.outlook == :all_answered {
-        "Every question answered"
-      } else {
-        "No more quests lead from here"
+      match play.outlook {
+        :all_answered => "Every question answered"
+        :another_quest => "There's another question"
+        :after_a_hop | :out_of_reach => "No more quests lead from here"
       }
     </h2>
-    <p>
-      "Stay and drift for as long as you like. Next morning the same people are back, and it all goes differently."
-    </p>
-    <button class="primary" on.click={play.next_morning()}>"Begin the next morning"</button>
+    if play.outlook == :another_quest {
+      <button class="primary" on.click={play.next_quest()}>"Next quest"</button>
+    } else {
+      <p>
+        if play.outlook == :after_a_hop {
+          "But there's one about the {play.camera.thing.title}. Hop onto something else to hear it."
+        } else {
+          "Stay and drift for as long as you like. Next morning the same people are back, and it all goes differently."
+        }
+      </p>
+      <button class="primary" on.click={play.next_morning()}>"Begin the next morning"</button>
+    }
   </section>
 }
 

@@ -93,9 +93,10 @@ test "a morning ends early if there's nothing left to ask about" {
 test "a question about the camera's own thing is asked once it has hopped off" {
   set_time_limit(120s)
   tab = open_on_the_only_rumor()
+  expect tab.has_text(css(".farewell"), "Hop onto something else to hear it.")
   visitor.ride(tab, css(".mark:first-child"))
   tab.click(css(".hop:first-of-type"))
-  expect shown(tab, ".farewell h2") != "No more quests lead from here"
+  expect shown(tab, ".farewell h2") == "There's another question"
 
   tab.click("Next quest")
   slide_to_the_answer(tab)

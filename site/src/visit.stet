@@ -102,5 +102,9 @@ pub fn Visit.outlook(self, book: Scrapbook) -> Outlook {
       and (quests.can_ask(ride, theme) or theme.suits(ride.morning.value, ride.thing))
   }
 
-  if book.themes_left(@day).is_empty() { :all_answered } else { :out_of_reach }
+  themes = book.themes_left(@day)
+  if themes.is_empty() { return :all_answered }
+  if quests.choose(@game.ride, themes, []) is not none { return :another_quest }
+  is_waiting = themes.any(theme => theme.suits(@game.ride.morning.value, @game.ride.thing))
+  if is_waiting { :after_a_hop } else { :out_of_reach }
 }
