@@ -66,3 +66,15 @@ test "no boat is ever drawn through another's hull" {
     }
   }
 }
+
+test "two boats that swap lanes on morning 4 keep clear of each other" {
+  record = market.simulate(4)
+  swapping = Person.all.filter(person => {
+    berth = record.after(9).berth(person)
+    berth.column == 4 and berth.lane >= 2
+  })
+
+  [one, other] = swapping.map(person => boat_position(record, person, 17_100))
+    else panic("there should be two boats")
+  expect (one.x - other.x).abs() >= 200.0 or (one.y - other.y).abs() >= 10.0
+}
