@@ -31,21 +31,21 @@ pub fn phase_of(time: Time) -> F64 {
   F64(time - beat_at(time) * clock.ticks_per_beat) / F64(clock.ticks_per_beat)
 }
 
-// Along the canal a boat follows a Hermite curve, so that it glides through the berths where it
-// doesn't stop. It changes lanes at a steady rate, which takes it clear of its neighbors in time.
+// A boat glides through the berths where it doesn't stop. However it starts or ends a stroke, it's
+// halfway along at the middle of the beat, which is what lets two boats swap lanes side by side.
 pub fn boat_position(morning: Morning, person: Person, time: Time) -> Point {
   (beat, s) = (beat_at(time), phase_of(time))
   earlier = center_of(morning.after(max(beat - 1, 0)).berth(person))
   start = center_of(morning.after(beat).berth(person))
   end = center_of(morning.after(beat + 1).berth(person))
   later = center_of(morning.after(beat + 2).berth(person))
-  x = start.toward(end, ease(s)).x
-    + momentum(start.x - earlier.x, end.x - start.x) * s * (1.0 - s) * (1.0 - s)
-    - momentum(end.x - start.x, later.x - end.x) * s * s * (1.0 - s)
-  Point { x, y: start.toward(end, s).y }
+  nearest_stroke = if s < 0.5 { start.x - earlier.x } else { later.x - end.x }
+  along = if nearest_stroke == end.x - start.x { s } else { from_rest_to_rest(s) }
+  Point { x: start.toward(end, along).x, y: start.toward(end, s).y }
 }
 
-// The speed of one stroke carries on into the next if they go the same way.
-fn momentum(stroke: F64, next: F64) -> F64 {
-  if stroke == next { stroke } else { 0.0 }
+// Like `ease`, this starts and ends gently, but in the middle it goes no faster than `share` does.
+fn from_rest_to_rest(share: F64) -> F64 {
+  left = 1.0 - share
+  if share < 0.5 { 4.0 * share * share * left } else { 1.0 - 4.0 * left * left * share }
 }
