@@ -1,4 +1,4 @@
-import test_tabs { css, wait }
+import test_tabs { BrowserTab, css, wait }
 import ./visitor { follow_the_hints, go_to, open_market, open_without_motion, ride, shown }
 
 with test_tabs
@@ -120,4 +120,21 @@ test "W hides the way, and shows it again" {
     tab.press("w")
     expect tab.count(css(".hint")) == hints
   }
+}
+
+// This fails if something else is in the way, where a click would look for an edge that's free.
+fn point_at_the_lit_button(tab: BrowserTab) {
+  box = tab.bounding_box(css(".hinted"))
+  tab.point_at(css(".hinted"), box.width / 2.0, box.height / 2.0)
+}
+
+test "on a phone, the lit mark can be pressed from the one after it" {
+  tab = open_without_motion()
+  tab.resize(390, 800)
+  tab.click("Hop onto the rosy coin")
+  go_to(tab, "6:25")
+  point_at_the_lit_button(tab)
+  tab.pointer_down()
+  tab.pointer_up()
+  expect shown(tab, ".clock") == "6:19"
 }
