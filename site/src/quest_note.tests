@@ -138,3 +138,20 @@ test "on a phone, the lit mark can be pressed from the one after it" {
   tab.pointer_up()
   expect shown(tab, ".clock") == "6:19"
 }
+
+test "nothing covers the lit button, whichever mark the clock is at" {
+  set_time_limit(240s)
+  tab = open_without_motion()
+  tab.resize(each(360, 1280), 800)
+
+  // Each of these has two handovers within six minutes.
+  for (time, thing) in [("6:37", "fish rumor"), ("7:09", "foreign coin"), ("7:07", "yellow lime")] {
+    go_to(tab, time)
+    tab.click("Hop onto the {thing}")
+    for n in 1..=tab.count(css(".mark")) {
+      tab.press_in(css(".mark:nth-child({n})"), "enter")
+      tab.hover(css(".mark:last-child"))
+      point_at_the_lit_button(tab)
+    }
+  }
+}
