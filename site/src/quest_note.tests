@@ -152,6 +152,10 @@ test "nothing covers the lit button, whichever mark the clock is at" {
       tab.press_in(css(".mark:nth-child({n})"), "enter")
       tab.hover(css(".mark:last-child"))
       point_at_the_lit_button(tab)
+      expect tab.count(css(".hinted:hover")) == 1
+
+      // It has to stay on top with the pointer on it, too.
+      point_at_the_lit_button(tab)
     }
   }
 }

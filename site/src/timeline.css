@@ -51,6 +51,11 @@
   border-color: var(--ink);
 }
 
+/* Marks can overlap, and the one to press next stays on top. */
+.mark.hinted {
+  z-index: 2;
+}
+
 input {
   display: block;
   width: 100%;
