@@ -103,3 +103,28 @@ test "a running clock rewinds to the same picture too" {
   visitor.ride(tab, "Rewind")
   expect_to_see(tab, before)
 }
+
+// What the camera has to show at a meeting is its thing, the others, and what's being said.
+fn expect_all_in_frame(tab: BrowserTab) {
+  for frame in tab.bounding_boxes(css(".stage, .stage > svg")) {
+    for box in tab.bounding_boxes(css(".halo, .target, .speech text")) {
+      expect frame.x <= box.x and box.x + box.width <= frame.x + frame.width
+      expect frame.y <= box.y and box.y + box.height <= frame.y + frame.height
+    }
+  }
+}
+
+test "an upright tablet shows the whole of a rumor" {
+  tab = open_without_motion()
+  tab.resize(1024, 1366)
+  go_to(tab, "6:37")
+  tab.click("Hop onto the fish rumor")
+  go_to(tab, "7:09")
+  expect_all_in_frame(tab)
+}
+
+test "a wide, low window shows the whole of the first bowl" {
+  tab = open_without_motion()
+  tab.resize(1920, 540)
+  expect_all_in_frame(tab)
+}
