@@ -128,3 +128,31 @@ test "a wide, low window shows the whole of the first bowl" {
   tab.resize(1920, 540)
   expect_all_in_frame(tab)
 }
+
+fn expect_framed_in_any_window(tab: BrowserTab, time: Str) {
+  go_to(tab, time)
+  for width in [320, 859, 860, 1100, 1920, 3840] {
+    for height in [360, 859, 1100, 2560] {
+      tab.resize(width, height)
+      expect_all_in_frame(tab)
+    }
+  }
+}
+
+test "a window of any shape shows the camera's thing, its meeting and what's said" {
+  set_time_limit(240s)
+  tab = open_without_motion()
+
+  // The coin is in the nearest lane, first in hand and then stowed.
+  tab.click("Hop onto the rosy coin")
+  for time in ["6:09", "6:10"] { expect_framed_in_any_window(tab, time) }
+
+  tab.resize(1280, 720)
+  for (time, thing) in [("6:09", "iced tea"), ("8:31", "sooty coin"), ("6:49", "love rumor")] {
+    go_to(tab, time)
+    tab.click("Hop onto the {thing}")
+  }
+
+  // The rumor is told in the farthest lane, and then in the longest words that anyone says.
+  for time in ["7:13", "7:51"] { expect_framed_in_any_window(tab, time) }
+}
