@@ -97,7 +97,7 @@ h3 {
   height: var(--badge-size, 26px);
 }
 
-@media (width < 860px) {
+@media (width < 860px) or (orientation: portrait) {
   .market {
     grid-template: "masthead" auto "stage" max(36svh, 45vw, 250px) "dock" auto "notebook" 1fr / minmax(0, 1fr);
     height: auto;

@@ -85,7 +85,7 @@ p {
   font-weight: 700;
 }
 
-@media (width < 860px) {
+@media (width < 860px) or (orientation: portrait) {
   .dock {
     display: flex;
     flex-direction: column-reverse;

@@ -1,15 +1,19 @@
 .stage {
   grid-area: stage;
   position: relative;
+  container-type: size;
   overflow: hidden;
   background: #3f9c92;
   user-select: none;
 }
 
+/* The picture is cropped to fill the stage, but never so far that a meeting is cut off. */
 svg {
   position: absolute;
-  width: 100%;
-  height: 100%;
+  inset: 0;
+  width: min(100%, 280cqh);
+  height: min(100%, 125cqw);
+  margin: auto;
 }
 
 .stage :global(text) {
