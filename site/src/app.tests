@@ -195,3 +195,18 @@ test "the two boats are drawn a boat's length apart, and it's the giver who spea
   expect across(tab, "[data-person=heng]") == cook + 240.0
   expect across(tab, ".speech") == cook + 62.0
 }
+
+test "the slider can be grabbed after the pointer has rested on the mark above it" {
+  tab = open_market()
+  slider = tab.bounding_box("Time")
+  mark = tab.bounding_box("Go to 6:19")
+  tab.hover("Go to 6:19")
+  wait(1s)
+  expect tab.is_visible("6:19: meets the plump lime, the rosy coin")
+
+  tab.point_at("Time", mark.x + mark.width / 2.0 - slider.x, slider.height / 2.0)
+  tab.pointer_down()
+  tab.point_at("Time", slider.width / 2.0, slider.height / 2.0)
+  tab.pointer_up()
+  expect shown(tab, ".clock") == "7:30"
+}
