@@ -1,6 +1,6 @@
 // These tests ride through the first morning. In it, Mae Noi serves Heng the red bowl at 6:19. Its
 // lime came from Fon at 6:03, by way of Auntie Dao at 6:15.
-import test_tabs { BrowserTab, css, wait }
+import test_tabs { BrowserTab, css, role, wait }
 import ./cast { Person }
 import ./things { Thing }
 import ./visitor { go_to, open_market, open_without_motion, ride, shown }
@@ -209,4 +209,23 @@ test "the slider can be grabbed after the pointer has rested on the mark above i
   tab.point_at("Time", slider.width / 2.0, slider.height / 2.0)
   tab.pointer_up()
   expect shown(tab, ".clock") == "7:30"
+}
+
+test "no mark's tooltip takes the pointer from a control" {
+  set_time_limit(240s)
+  tab = open_market()
+  tab.resize(each(360, 1280), 800)
+  for n in 1..=tab.count(css(".mark")) {
+    for control in ["Time", "Rewind", "Forward", "Hop onto the plump lime"] {
+      tab.hover(css(".mark:nth-child({n})"))
+      wait(400ms)
+      (tip, box) = (tab.bounding_box(role(:tooltip)), tab.bounding_box(control))
+
+      // This is the control's nearest point to the tooltip, inside its rounded corners.
+      x = (tip.x + tip.width / 2.0 - box.x).clamp(12.0, box.width - 12.0)
+      y = (tip.y + tip.height / 2.0 - box.y).clamp(12.0, box.height - 12.0)
+      tab.point_at(control, x, y)
+      expect tab.count(css(":is(input, .run, .hop):hover")) == 1
+    }
+  }
 }
