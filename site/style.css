@@ -91,6 +91,11 @@ h3 {
   }
 }
 
+/* A mark's tooltip opens over the slider, which still has to get the pointer. */
+.click-through {
+  pointer-events: none;
+}
+
 .thing-badge {
   flex: none;
   width: var(--badge-size, 26px);

@@ -65,6 +65,6 @@ view Page() {
     <Notebook/>
     if @shows_help { <Help on.close={@shows_help = false}/> }
     <toasts.ToastList/>
-    <tooltips.Tooltips/>
+    <tooltips.Tooltips popup_class="click-through"/>
   </main>
 }
