@@ -65,6 +65,12 @@ pub fn Ride.hop(edit self, onto: Thing) -> Bool {
   claim if result { @thing == onto } else { identical(self, old self) }
   claim identical(@morning, old @morning) and @time == old @time
 
+  // The journey grows by just this hop.
+  claim @first_thing == old @first_thing and @first_time == old @first_time
+  claim if result {
+    @hops == old @hops + [Hop { beat: beat_at(@time), from: old @thing, onto }]
+  }
+
   // The camera never jumps over open water. The two things are in one boat, or in two that touch.
   spec now = (old @morning).after(beat_at(old @time))
   spec from = now.holder(old @thing)

@@ -22,6 +22,9 @@ pub fn Scrapbook.turn_past(edit self, finished: Int) {
 }
 
 pub fn Scrapbook.has(self, day: Int, theme: Theme) -> Bool {
+  // The claims on pasting and on setting quests rest on this, so it's put in other words too.
+  claim result == @postcards.map(postcard => (postcard.day, postcard.theme)).has((day, theme))
+
   @postcards.any(postcard => postcard.day == day and postcard.theme == theme)
 }
 

@@ -40,6 +40,11 @@ pub type Visit {
 pub fn Visit.new(book: Scrapbook) -> Visit {
   claim result.day == book.day and result.found is none
   claim if result.game.quest is some(quest) { not book.has(book.day, quest.theme) }
+  claim if result.game.quest is none {
+    every theme: Theme {
+      book.has(book.day, theme) or not quests.can_ask(result.game.ride, theme)
+    }
+  }
 
   var visit = Visit { day: book.day, game: Game(first_noodles(book.day)), found: none }
   visit.next_quest(book)
