@@ -40,6 +40,8 @@ type Market {
   claim every thing: Thing { @pasts[Int(thing)].owners == @morning.owners(thing) }
 
 pub fn simulate(day: Int) -> Morning {
+  claim terminates
+
   var market = open(day)
   for _ in 0..beats {
     market.arrange_errands()

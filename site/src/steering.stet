@@ -35,9 +35,16 @@ fn strokes_around(moored: [Berth], target: Berth) -> List<Int> {
   strokes[target.number()] = 0
   queue.push_back(target)
   while queue.pop_front() is some(berth) {
+    invariant strokes.all(count => count >= 0)
+    decreases strokes.sum() + queue.size
+
+    spec work_left = strokes.sum() + queue.size
+    further = strokes[berth.number()] + 1
     for next in berth.neighbors() {
-      if strokes[next.number()] != unreached or moored.has(next) { continue }
-      strokes[next.number()] = strokes[berth.number()] + 1
+      invariant strokes.all(count => count >= 0) and strokes.sum() + queue.size <= work_left
+
+      if strokes[next.number()] <= further or moored.has(next) { continue }
+      strokes[next.number()] = further
       queue.push_back(next)
     }
   }
