@@ -47,5 +47,5 @@ table versions(rumor: Thing) -> [Str; tellings]? {
 // The words of a rumor once it has been told so many times, or none if the thing isn't a rumor.
 pub fn wording(thing: Thing, times_told: Size) -> Text? {
   words = try versions(thing)
-  words[max(times_told - 1, 0)]
+  words[times_told - 1]
 }

@@ -84,7 +84,7 @@ view Placed(prop: Prop, is_in_reach: Bool = false) {
 view Speech(ride: Ride, seen: Scene) {
   line = words.speech(ride) else return
   giver = ride.morning.giver(clock.beat_at(ride.time), ride.thing)
-  boat = seen.boats.first_where(it => it.person == giver) else return
+  boat = seen.boats.first_where(it => it.person == giver) else panic("a scene has every boat")
 
   // The text is fitted to this width, so that the bubble suits it in any font.
   width = F64(line.size) * 6.0
