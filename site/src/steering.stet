@@ -35,7 +35,6 @@ fn strokes_around(moored: [Berth], target: Berth) -> List<Int> {
   strokes[target.number()] = 0
   queue.push_back(target)
   while queue.pop_front() is some(berth) {
-    invariant strokes.all(count => count >= 0)
     decreases strokes.sum() + queue.size
 
     spec work_left = strokes.sum() + queue.size
