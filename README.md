@@ -26,6 +26,23 @@ It's written in Stet, whose pages are experimental, and it has been tried only i
     stet test           # runs the tests
     stet release        # writes the site to site/dist
 
+## Questions for the owner
+
+The spec doesn't settle these.
+
+- Should a reload keep a journey that isn't finished? It now starts again from the first bowl.
+- Should a second answer to a question be kept, or replace a longer journey? It's now dropped.
+- Should the page say when a saved scrapbook can't be read? It now carries on from its spare copy,
+  or from an empty one if that can't be read either.
+- May both rumor quests be about the same rumor? They are on about one morning in 50, such as 79,
+  and the first then gives away the second's answer. Otherwise a few mornings would have only five.
+- Should marks that are close together be spread out? They now overlap, most of all on a phone, with
+  the lit one on top. Forward and Rewind reach them all.
+- Is a quiet last hour worth changing the simulation for? Nothing changes hands after 8:11 on
+  morning 2535. A change would give old postcards' mornings different events.
+- Is the small risk from two tabs that save at once acceptable (see below)? A record for each
+  postcard would remove it, but the page would have to wait for them before it set a quest.
+
 ## The rules, and how they're kept
 
 Two things *meet* when they pass between the same two people at the same time, in either direction.
@@ -38,8 +55,8 @@ Lying in the same boat isn't a meeting. A rumor is a thing too, held by the last
 | Rewinding shows the very same morning. | A tab's record is always the one that its morning's number gives. Moving the clock, hopping and setting a quest change neither. Moving the clock away and back leaves the camera and its quest exactly as they were, though an answer that's found on the way is kept. | That the picture's shapes, its sky and its words are the same on the way back, on mornings 1 to 3. That a reload opens the same number. |
 | A quest is set only when a chain of meetings leads to the answer. | While there's a quest, there's a chain from the camera's thing to the quest's, however far you stray. Its clue is a meeting of that thing that really happens, and every hint can be followed. Riding that thing to dawn or to closing time, as the quest asks, answers it. | That the hints get there, by a shortest chain. The wording of clues and hints. |
 | An answer is true, and has to be reached. | It's the person who holds the thing at that end of the morning. It appears only when the camera is on the thing, and that person holds it or is handing it over. | That it's the right end for the question, so that a gardener grew the garnish and a potter made the bowl. The postcard's words and chart. |
-| The quests don't run out early. | A new quest is on a question that the scrapbook lacks for that morning. There is one whenever a chain leads to another thing that suits such a question. Between quests, the farewell note knows just when there's another, and when there's one about the camera's own thing, which waits for a hop. | Which things suit a question, and which is preferred. That days 1 to 100 have all six in order, with or without reloads, if you follow the hints. |
-| The camera hops only at a meeting. | A hop succeeds just when the two things are meeting, and they're then in one boat or in two that touch. Every meeting allows one. Moving the clock and setting a quest leave the camera on its thing. | How long a meeting lasts, and that the page offers the right hops. |
+| The quests don't run out early. | A new quest is on a question that the scrapbook lacks for that morning. There is one whenever a chain leads to another thing that suits such a question. Wherever the camera goes, it's worked out correctly whether another can be asked, or is about the camera's own thing and has to wait for a hop. | That the farewell note says so. Which things suit a question, and which is preferred. That days 1 to 100 have all six in order, with or without reloads, if you follow the hints. |
+| The camera hops only at a meeting. | A hop succeeds just when the two things are meeting, and they're then in one boat or in two that touch. Every meeting allows one, and each is added to the journey. Moving the clock and setting a quest leave the camera on its thing. | How long a meeting lasts, and that the page offers the right hops. |
 | The scrapbook only grows. | Pasting a postcard or beginning a morning keeps every earlier postcard, and never turns the day back. Joining two copies gives a postcard for each question that either has answered, and no others. | Saving and loading it, with several tabs and a killed browser too. |
 
 It's also proved that the search finds a chain whenever there is one, that Forward and Rewind aim
@@ -62,9 +79,10 @@ still put back an old copy of its visit, or forget to save. The other is what th
 a view could remember something in a var of its own.
 
 A proof says nothing about a call that panics or never ends, and those about `Visit` assume that the
-simulation returns. That's tested on days 1 to 100 and on random ones. The ranges of numbers and
-indexes are checked at run time wherever they aren't proved. Everything else is at most tested,
-including the market's customs and steering, and the page's controls and charts.
+simulation returns. It's proved to end, and tested not to panic on days 1 to 100 and on random ones.
+The ranges of numbers and indexes are checked at run time wherever they aren't proved. Everything
+else is at most tested, including the market's customs and steering, that hulls keep clear of each
+other, and the page's layout, controls and charts.
 
 A browser has no lock on its storage, so if two tabs save within a few milliseconds, one's change
 may be lost.
@@ -81,7 +99,7 @@ It's all in site/src.
 | The state, and what's saved | `play`, `postcards`, `scrapbook`, `shelf` |
 | The views | `app`, `stage`, `dock`, `timeline`, `notebook`, `quest_note`, `chart`, `album`, `help`, `keys`, `leaflet` and art/ |
 
-The tests name events of mornings 1 and 714, so a change to the simulation means updating them.
+The tests name events of mornings 1, 4 and 714, so a change to the simulation means updating them.
 
 The page uses Stet's look, icons, dialog, toasts, tooltips and shortcuts. It leaves out
 extra/zoomable, since a picture that could be panned would free the camera from its thing.
