@@ -12,8 +12,9 @@ limes, coins, bowls and gossip from 6:00 to 9:00. You start on a bowl of noodles
   a new morning.
 
 The scrapbook and the morning's number are kept in your browser. A reload puts you back on that
-morning's first bowl, with a fresh quest on the first question that you haven't answered. If your
-device asks for reduced motion, the clock jumps from stop to stop.
+morning's first bowl, with a fresh quest on the first question that you haven't answered, so an
+unfinished journey isn't kept. If your device asks for reduced motion, the clock jumps from stop to
+stop.
 
 If the browser crashes, the latest postcards come back a moment after the page opens, so it may
 first ask a question that you've already answered. So may a second tab. A question keeps the first
@@ -26,22 +27,13 @@ It's written in Stet, whose pages are experimental, and it has been tried only i
     stet test           # runs the tests
     stet release        # writes the site to site/dist
 
-## Questions for the owner
+## Limits
 
-The spec doesn't settle these.
-
-- Should a reload keep a journey that isn't finished? It now starts again from the first bowl.
-- Should a second answer to a question be kept, or replace a longer journey? It's now dropped.
-- Should the page say when a saved scrapbook can't be read? It now carries on from its spare copy,
-  or from an empty one if that can't be read either.
-- May both rumor quests be about the same rumor? They are on about one morning in 50, such as 79,
-  and the first then gives away the second's answer. Otherwise a few mornings would have only five.
-- Should marks that are close together be spread out? They now overlap, most of all on a phone, with
-  the lit one on top. Forward and Rewind reach them all.
-- Is a quiet last hour worth changing the simulation for? Nothing changes hands after 8:11 on
-  morning 2535. A change would give old postcards' mornings different events.
-- Is the small risk from two tabs that save at once acceptable (see below)? A record for each
-  postcard would remove it, but the page would have to wait for them before it set a quest.
+- A scrapbook that can't be read isn't announced. The page carries on from its spare copy, or from
+  an empty one if that can't be read either.
+- A browser has no lock on its storage, so if two tabs save within a few milliseconds, one's change
+  may be lost.
+- A morning's last hour may be quiet. On morning 2535, nothing changes hands after 8:11.
 
 ## The rules, and how they're kept
 
@@ -83,9 +75,6 @@ simulation returns. It's proved to end, and tested not to panic on days 1 to 100
 The ranges of numbers and indexes are checked at run time wherever they aren't proved. Everything
 else is at most tested, including the market's customs and steering, that hulls keep clear of each
 other, and the page's layout, controls and charts.
-
-A browser has no lock on its storage, so if two tabs save within a few milliseconds, one's change
-may be lost.
 
 ## The code
 
