@@ -41,6 +41,29 @@ pub fn open_without_motion() -> BrowserTab {
   tab
 }
 
+// Comes back with this scrapbook, without motion, in a window of this size.
+pub fn open_in_window(book: Scrapbook, width: Int, height: Int) -> BrowserTab {
+  tab = open_blank_tab()
+  tab.resize(width, height)
+  tab.set_reduced_motion(true)
+  tab.store(:local, "scrapbook", json.encode(book))
+  tab.visit("/")
+  tab
+}
+
+pub fn hop_at(tab: BrowserTab, time: Str, thing: Str) {
+  go_to(tab, time)
+  tab.click("Hop onto the {thing}")
+}
+
+// This fails if something else is in the way, where a click would look for an edge that's free.
+pub fn press_middle(tab: BrowserTab, target: Str) {
+  box = tab.bounding_box(target)
+  tab.point_at(target, box.width / 2.0, box.height / 2.0)
+  tab.pointer_down()
+  tab.pointer_up()
+}
+
 // Presses whichever button is lit up, until the quest is answered.
 pub fn follow_the_hints(tab: BrowserTab) {
   if not tab.is_checked("Show the way") { tab.click("Show the way") }
