@@ -1,6 +1,9 @@
 import test_tabs { BrowserTab, css }
+import ./game { first_noodles }
 import ./player { book_after }
-import ./visitor { hop_at, open_in_window, press_middle, shown }
+import ./ride { Ride }
+import ./things { Thing }
+import ./visitor { hop_at, open_in_window, press_middle, shown, travel_to }
 
 with test_tabs
 
@@ -48,4 +51,54 @@ test "thirteen marks fit the narrowest phone" {
   expect tab.count(css(".mark")) == 13
   for time in ["7:17", "7:19", "7:21"] { expect tab.is_visible("Go to {time}") }
   expect_side_by_side(tab, 320)
+}
+
+// A mark is away from its time only if it's up against another, or at the end of the row.
+fn expect_as_near_as_they_can_be(tab: BrowserTab, times: [Time]) {
+  (slider, marks) = (tab.bounding_box("Time"), tab.bounding_boxes(css(".mark")))
+  for n, mark in marks {
+    // The slider's thumb is 20 wide.
+    spot = slider.x + 10.0 + (slider.width - 20.0) * F64(times[n]) / F64(clock.closing)
+    offset = mark.x + mark.width / 2.0 - spot
+    left = if n == 0 { slider.x } else { marks[n - 1].x + marks[n - 1].width }
+    right = marks.get(n + 1)?.x else (slider.x + slider.width)
+    if offset > 1.0 { expect mark.x <= left }
+    if offset < -1.0 { expect mark.x + mark.width >= right }
+  }
+}
+
+fn expect_clear_marks(tab: BrowserTab, camera: Ride, width: Int, height: Int) {
+  tab.resize(width, height)
+  times = camera.morning.handovers(camera.thing).map(middle_of)
+  expect_side_by_side(tab, width)
+  expect_as_near_as_they_can_be(tab, times)
+  expect press_each_mark(tab) == times.map(time => clock.label(time))
+
+  // One that was too tall for the row would run into the hop buttons or the picture.
+  row = tab.bounding_box(css(".marks"))
+  for part in tab.bounding_boxes(css(".mark, .mark .thing-badge")) { expect part.y >= row.y }
+}
+
+// Of the first 2000 mornings, 568 has the thing with the most marks.
+test "in any window, a morning's busiest thing has marks that can all be seen and pressed" {
+  set_time_limit(240s)
+  day = each(2, 3, 104, 568)
+  tab = open_in_window(book_after(day, 0), 1280, 800)
+  var camera = first_noodles(day)
+  busiest = Thing.all.max_by(thing => camera.morning.handovers(thing).size)
+  travel_to(tab, edit camera, busiest else panic("there are no things"))
+  for (width, height) in [(1920, 1080), (860, 600), (667, 500), (391, 800), (320, 700)] {
+    expect_clear_marks(tab, camera, width, height)
+  }
+}
+
+test "the mark for a meeting of six things fits too" {
+  set_time_limit(120s)
+  tab = open_in_window(book_after(981, 0), 1280, 800)
+  var camera = first_noodles(981)
+  travel_to(tab, edit camera, :sooty_coin)
+  expect tab.count(css("[aria-label='Go to 6:43'] .thing-badge")) == 5
+  for (width, height) in [(3840, 2160), (320, 700)] {
+    expect_clear_marks(tab, camera, width, height)
+  }
 }

@@ -1,7 +1,11 @@
 // The steps that the page tests share.
 import json
 import test_tabs { BrowserTab, becomes_true, css, open_blank_tab, open_tab }
+import ./chains
+import ./clock
+import ./ride { Ride }
 import ./scrapbook { Scrapbook }
+import ./things { Thing }
 
 pub fn open_market() -> BrowserTab {
   tab = open_tab("/")
@@ -54,6 +58,16 @@ pub fn open_in_window(book: Scrapbook, width: Int, height: Int) -> BrowserTab {
 pub fn hop_at(tab: BrowserTab, time: Str, thing: Str) {
   go_to(tab, time)
   tab.click("Hop onto the {thing}")
+}
+
+// Hops along a chain of meetings to this thing. `camera` keeps track of where the page's is.
+pub fn travel_to(tab: BrowserTab, edit camera: Ride, thing: Thing) {
+  chain = chains.find_chain(camera.morning.value, camera.thing, thing, 0)
+  for hop in chain else panic("no chain leads there") {
+    camera.seek(clock.middle_of(hop.beat))
+    expect camera.hop(hop.onto)
+    hop_at(tab, clock.label(camera.time), hop.onto.title)
+  }
 }
 
 // This fails if something else is in the way, where a click would look for an edge that's free.
