@@ -27,6 +27,12 @@ It's written in Stet, whose pages are experimental, and it has been tried only i
     stet test           # runs the tests
     stet release        # writes the site to site/dist
 
+## What the page shows
+
+- **Marks** run left to right in order of time, and none covers another, in any window from 320
+  wide. Each has a stem to its time. A mark with room stays right above its time, and gives way only
+  if the crowd beside it has nowhere else to go. If the row can't hold them all, they get narrower.
+
 ## Limits
 
 - A scrapbook that can't be read isn't announced. The page carries on from its spare copy, or from
@@ -50,6 +56,7 @@ Lying in the same boat isn't a meeting. A rumor is a thing too, held by the last
 | The quests don't run out early. | A new quest is on a question that the scrapbook lacks for that morning. There is one whenever a chain leads to another thing that suits such a question. Wherever the camera goes, it's worked out correctly whether another can be asked, or is about the camera's own thing and has to wait for a hop. | That the farewell note says so. Which things suit a question, and which is preferred. That days 1 to 100 have all six in order, with or without reloads, if you follow the hints. |
 | The camera hops only at a meeting. | A hop succeeds just when the two things are meeting, and they're then in one boat or in two that touch. Every meeting allows one, and each is added to the journey. Moving the clock and setting a quest leave the camera on its thing. | How long a meeting lasts, and that the page offers the right hops. |
 | The scrapbook only grows. | Pasting a postcard or beginning a morning keeps every earlier postcard, and never turns the day back. Joining two copies gives a postcard for each question that either has answered, and no others. | Saving and loading it, with several tabs and a killed browser too. |
+| Every mark can be seen whole. | The places worked out for the marks are in order, inside the row and clear of each other. One is away from where it was wanted only if it's up against a neighbor or the row's end. They're narrowed only if they don't fit. | Measuring the row, finding each time on it, and drawing the marks and stems there. Which of two marks gives way. That a press goes to the mark's own time, and moves no mark. |
 
 It's also proved that the search finds a chain whenever there is one, that Forward and Rewind aim
 for the thing's very next handover or else the morning's end, and that a running clock never passes
@@ -74,7 +81,7 @@ A proof says nothing about a call that panics or never ends, and those about `Vi
 simulation returns. It's proved to end, and tested not to panic on days 1 to 100 and on random ones.
 The ranges of numbers and indexes are checked at run time wherever they aren't proved. Everything
 else is at most tested, including the market's customs and steering, that hulls keep clear of each
-other, and the page's layout, controls and charts.
+other, and the rest of the page's layout, controls and charts.
 
 ## The code
 
@@ -84,11 +91,12 @@ It's all in site/src.
 |-|-|
 | The rules | `morning`, `canal`, `clock`, `chains`, `ride`, `trip`, `quests`, `game`, `visit` |
 | The simulation | `market`, `dawn`, `deals`, `steering`, and the tables in `cast`, `things` and `rumors` |
-| From the record to pictures and words | `geometry`, `scene`, `journeys`, `words`, `quest_words` |
+| From the record to pictures and words | `geometry`, `scene`, `spacing`, `journeys`, `words`, `quest_words` |
 | The state, and what's saved | `play`, `postcards`, `scrapbook`, `shelf` |
 | The views | `app`, `stage`, `dock`, `timeline`, `notebook`, `quest_note`, `chart`, `album`, `help`, `keys`, `leaflet` and art/ |
 
-The tests name events of mornings 1, 4 and 714, so a change to the simulation means updating them.
+The tests name events of several mornings, so a change to the simulation means updating them. The
+timeline measures its row, so the page tests all need Chromium.
 
 The page uses Stet's look, icons, dialog, toasts, tooltips and shortcuts. It leaves out
 extra/zoomable, since a picture that could be panned would free the camera from its thing.

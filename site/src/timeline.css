@@ -1,59 +1,74 @@
 .timeline {
   --thumb: 20px;
-  --badge-size: 22px;
+  --tallest-mark: 66px;
 }
 
-/* The margins line the marks up with the middle of the slider's thumb. */
-.marks {
+/* The margins put 6:00 and 9:00 on the slider half a mark from the ends of the row. */
+.marks,
+.stems {
   position: relative;
-  height: 66px;
-  margin-inline: calc(var(--thumb) / 2);
+  display: block;
+  width: calc(100% - var(--thumb) + 28px);
+  margin-inline: calc((var(--thumb) - 28px) / 2);
+}
+
+.marks {
+  height: var(--tallest-mark);
 }
 
 .mark {
+  --badge-size: min(22px, var(--width) - 2px);
   position: absolute;
   bottom: 0;
   display: flex;
   flex-direction: column-reverse;
   align-items: center;
   gap: 0;
-  width: 28px;
+  width: var(--width);
   min-height: 20px;
   padding: 1px;
   border: 2px solid #d9c49c;
   border-radius: 14px;
   background: #fff;
-  translate: -50%;
 }
 
+/* The badges close up, if they have to, to fit the row's height. */
 .mark :global(.thing-badge + .thing-badge) {
-  margin-bottom: -10px;
+  --step: min(12px, (var(--tallest-mark) - 29px) / (var(--badges) - 1));
+  margin-bottom: calc(var(--step) - var(--badge-size));
 }
 
 .alone {
-  width: 16px;
   min-height: 16px;
-}
-
-.mark::after {
-  content: "";
-  position: absolute;
-  top: 100%;
-  height: 11px;
-  border-left: 2px solid;
-  border-color: inherit;
-  pointer-events: none;
 }
 
 .mark:hover,
 .mark.current {
-  z-index: 1;
   border-color: var(--ink);
 }
 
-/* Marks can overlap, and the one to press next stays on top. */
-.mark.hinted {
+/* The lit mark's glow goes behind its neighbors, so it's lit inside too. */
+.mark:not(.hinted) {
   z-index: 2;
+}
+
+.mark.hinted {
+  background: #ffe9a0;
+}
+
+/* The stems reach down onto the slider. */
+.stems {
+  height: 21px;
+  max-width: none;
+  margin-bottom: -11px;
+  fill: none;
+  stroke: #c4a878;
+  stroke-width: 1.5;
+  pointer-events: none;
+}
+
+.stem.current {
+  stroke: var(--ink);
 }
 
 input {

@@ -1,4 +1,4 @@
-import test_tabs { BrowserTab, css }
+import test_tabs { BrowserTab, css, wait }
 import ./game { first_noodles }
 import ./player { book_after }
 import ./ride { Ride }
@@ -53,9 +53,20 @@ test "thirteen marks fit the narrowest phone" {
   expect_side_by_side(tab, 320)
 }
 
-// A mark is away from its time only if it's up against another, or at the end of the row.
+test "the marks stay put while the clock runs" {
+  tab = visitor.open_market()
+  tab.resize(390, 800)
+  before = tab.bounding_boxes(css(".mark, .stem"))
+  tab.click("Forward")
+  wait(1s)
+  expect tab.is_visible("Pause") and tab.bounding_boxes(css(".mark, .stem")) == before
+}
+
+// A mark is away from its time only if it's up against another, or at the end of the row, and its
+// stem spans the difference.
 fn expect_as_near_as_they_can_be(tab: BrowserTab, times: [Time]) {
   (slider, marks) = (tab.bounding_box("Time"), tab.bounding_boxes(css(".mark")))
+  stems = tab.bounding_boxes(css(".stem"))
   for n, mark in marks {
     // The slider's thumb is 20 wide.
     spot = slider.x + 10.0 + (slider.width - 20.0) * F64(times[n]) / F64(clock.closing)
@@ -64,6 +75,9 @@ fn expect_as_near_as_they_can_be(tab: BrowserTab, times: [Time]) {
     right = marks.get(n + 1)?.x else (slider.x + slider.width)
     if offset > 1.0 { expect mark.x <= left }
     if offset < -1.0 { expect mark.x + mark.width >= right }
+    expect stems[n].x.is_near(min(spot, spot + offset), 1.5)
+    expect stems[n].width.is_near(offset.abs(), 1.5)
+    expect stems[n].y.is_near(mark.y + mark.height, 1.0) and stems[n].y + stems[n].height > slider.y
   }
 }
 

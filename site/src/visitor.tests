@@ -89,7 +89,7 @@ pub fn follow_the_hints(tab: BrowserTab) {
   panic("the hints lead nowhere")
 }
 
-// Follows the hints by the slider, which needs neither a running clock nor Chromium.
+// Follows the hints by the slider, which needs no running clock.
 pub fn slide_to_the_answer(tab: BrowserTab) {
   if not tab.is_checked("Show the way") { tab.click("Show the way") }
   for _ in 0..30 {
