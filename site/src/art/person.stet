@@ -45,7 +45,7 @@ pub view Figure(person: Person, gaze: F64) {
     if @style.headwear != :shaved {
       <circle cy="-1" r="16" fill={if @style.is_gray { "#ddd8d0" } else { "#2b2024" }}/>
     }
-    <circle cx={gaze * 1.5} cy="1" r="14" fill={@style.skin}/>
+    <circle class="face" cx={gaze * 1.5} cy="1" r="14" fill={@style.skin}/>
     <g
       transform="translate({(gaze * 5.0).to_fixed(1)} 0)"
       fill="none"
