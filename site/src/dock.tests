@@ -1,5 +1,6 @@
 // In a window that's wider than tall, all that it takes to play is in sight at once.
 import test_tabs { BoundingBox, BrowserTab, css }
+import ./cast { Person }
 import ./player { book_after }
 import ./visitor { open_in_window, press_middle, shown }
 
@@ -49,4 +50,56 @@ test "on a phone that's turned sideways, the first quest needs no scrolling" {
 
   expect shown(tab, ".solution") == "Fon grew the plump lime."
   expect_in_sight(tab, ".solution, .quest button", width, height)
+}
+
+fn expect_ready_to_play(tab: BrowserTab, width: Int, height: Int) {
+  handover = shown(tab, ".riding p")
+  faces = Person.all
+    .filter(person => handover.contains(person.title))
+    .map(person => "[data-person={person.name}] .face")
+  parts = ".stage > svg, .halo, .speech, .run, .timeline, .hops, .hinted, .quest h2"
+  expect_in_sight(tab, "{parts}, {faces.join(", ")}", width, height)
+  expect tab.bounding_box(css(".stage > svg")).height >= F64(height) / 2.0
+  expect not tab.overflows_horizontally(css("html"))
+}
+
+// The smallest, the lowest, the squarest, and those on each side of a change of layout.
+const windows = [
+  (667, 375), (859, 375), (1920, 375), (667, 519), (860, 519), (667, 520), (859, 520), (860, 520),
+  (667, 666), (859, 858), (860, 859), (3840, 2160),
+]
+
+test "any window that's wider than tall shows all that's needed, at each step of two quests" {
+  set_time_limit(240s)
+  n = each(0..windows.size)
+  (width, height) = windows[n]
+  tab = open_in_window(book_after(n + 1, 4 - n % 5), width, height)
+  for _ in 0..2 {
+    if not tab.is_checked("Show the way") { tab.press("w") }
+    loop {
+      expect_ready_to_play(tab, width, height)
+      if tab.count(css(".solved")) == 1 { break }
+      tab.click(css(".hinted"))
+    }
+
+    // Scrolling down to this button mustn't hide the next question.
+    tab.scroll_by(css(".quest"), 0.0, 100.0)
+    tab.click(css(".quest button"))
+  }
+}
+
+// On morning 109, the way to the fourth answer is by the last of five hop buttons.
+test "a lit hop button is brought into sight, and kept there when the window changes" {
+  set_time_limit(120s)
+  tab = open_in_window(book_after(109, 3), 667, 375)
+  picture = tab.bounding_box(css(".stage"))
+  tab.press("w")
+  for _ in 0..2 { tab.click(css(".hinted")) }
+  expect tab.count(css(".hop")) == 5 and shown(tab, ".hop.hinted:last-child") == "fish rumor"
+  expect tab.bounding_box(css(".stage")) == picture
+  expect_ready_to_play(tab, 667, 375)
+  for (width, height) in reverse windows {
+    tab.resize(width, height)
+    expect_ready_to_play(tab, width, height)
+  }
 }
