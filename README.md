@@ -32,6 +32,11 @@ It's written in Stet, whose pages are experimental, and it has been tried only i
 - **Marks** run left to right in order of time, and none covers another, in any window from 320
   wide. Each has a stem to its time. A mark with room stays right above its time, and gives way only
   if the crowd beside it has nowhere else to go. If the row can't hold them all, they get narrower.
+- **A window that's wider than tall,** from 667 by 375 up, shows the picture, Rewind, Forward, the
+  timeline, the hop buttons and the question together. The picture has at least half its height. Hop
+  buttons that don't fit scroll in their own row, which brings a lit one into sight. The column with
+  the quest scrolls too, and goes back to its top for each new question or answer. In an upright or
+  narrower window, the parts are stacked.
 
 ## Limits
 

@@ -22,7 +22,7 @@
     "dock notebook" auto
     / minmax(0, 1fr) 340px;
   height: 100dvh;
-  min-height: 520px;
+  min-height: 280px;
   background: var(--kraft);
   color: var(--ink);
 }
@@ -102,7 +102,40 @@ h3 {
   height: var(--badge-size, 26px);
 }
 
-@media (width < 860px) or (orientation: portrait) {
+/* A sideways phone gets the same layout in a smaller form. The parts' sheets repeat this query. */
+@media (orientation: landscape) and (width >= 667px) and ((width < 860px) or (height < 520px)) {
+  .market {
+    --column: 240px;
+    grid-template-columns: minmax(0, 1fr) var(--column);
+  }
+
+  .masthead {
+    padding: 2px 4px 0 12px;
+  }
+
+  .masthead h1 {
+    font-size: 1.05rem;
+  }
+
+  .masthead p {
+    display: none;
+  }
+
+  /* A message stays in the column, clear of the picture and the controls. */
+  .toasts {
+    --toasts-inset: auto 4px 4px auto;
+    width: calc(var(--column) - 8px);
+  }
+
+  .toast {
+    gap: 6px;
+    padding: 6px 8px;
+    font-size: 0.8rem;
+    line-height: 1.2;
+  }
+}
+
+@media (width < 667px) or (orientation: portrait) {
   .market {
     grid-template: "masthead" auto "stage" max(36svh, 45vw, 250px) "dock" auto "notebook" 1fr / minmax(0, 1fr);
     height: auto;

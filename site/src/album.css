@@ -15,8 +15,8 @@
 .stamp {
   display: grid;
   place-items: center;
-  width: 42px;
-  height: 42px;
+  width: min(42px, 16%);
+  aspect-ratio: 1;
   overflow: hidden;
   border: 2px dashed #d9c49c;
   border-radius: 50%;

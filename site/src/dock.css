@@ -85,7 +85,62 @@ p {
   font-weight: 700;
 }
 
-@media (width < 860px) or (orientation: portrait) {
+@media (orientation: landscape) and (width >= 667px) and ((width < 860px) or (height < 520px)) {
+  .dock {
+    padding: 4px 8px 2px;
+  }
+
+  .meeting {
+    height: 48px;
+  }
+
+  .riding {
+    --badge-size: 34px;
+    gap: 6px;
+    max-width: 45%;
+  }
+
+  .riding :global(.thing-badge) {
+    padding: 1px;
+  }
+
+  h2 {
+    font-size: 0.95rem;
+    line-height: 1.1;
+  }
+
+  p {
+    font-size: 0.8rem;
+    line-height: 1.1;
+  }
+
+  .hop {
+    --badge-size: 24px;
+    height: 40px;
+    padding-inline: 4px 8px;
+    font-size: 0.8rem;
+  }
+
+  .transport {
+    grid-template-columns: 4.2rem 1fr 4.2rem;
+    gap: 0 8px;
+  }
+
+  .run {
+    flex-direction: column;
+    gap: 2px;
+    height: 56px;
+    padding: 0;
+    border-radius: 16px;
+    font-size: 0.8rem;
+  }
+
+  .run :global(svg) {
+    order: -1;
+  }
+}
+
+@media (width < 667px) or (orientation: portrait) {
   .dock {
     display: flex;
     flex-direction: column-reverse;

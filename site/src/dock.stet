@@ -1,5 +1,6 @@
 // The controls below the picture: what the camera is on, what it can hop onto, and the clock.
 import icons { Icon }
+import page
 import ./art/thing { Badge }
 import ./clock { Direction }
 import ./game { Step }
@@ -30,7 +31,7 @@ pub view Dock() {
 view Hops() {
   live others = play.camera.within_reach()
 
-  <div class="hops" tabindex="-1">
+  <div class="hops" id="hops" tabindex="-1">
     <p>
       if @others.is_empty() { "Nothing to hop onto here." } else { "Hop onto" }
     </p>
@@ -45,7 +46,20 @@ view Hops() {
         {other.title}
       </button>
     }
+    if play.hint is some(:hop(lit)) { <ScrollToLitHop key={(lit, @others)}/> }
   </div>
+}
+
+// This scrolls only the row, where `scroll_into_view` would move an upright phone's whole page.
+view ScrollToLitHop() {
+  task follow {
+    await page.watch_rect(".hops", rect => {
+      row = rect else return
+      start = page.rect(".hops > p") else return
+      lit = page.rect(".hop.hinted") else return
+      Window.scroll("hops", (lit.x - start.x - (row.width - lit.width) / 2.0).to_int_clamped(), 0)
+    })
+  }
 }
 
 view Run(direction: Direction) {

@@ -6,7 +6,7 @@ import ./play
 import ./quest_note { QuestNote }
 
 pub view Notebook() {
-  <aside class="notebook">
+  <aside class="notebook" id="notebook">
     if play.game.quest is some(quest) { <QuestNote quest={quest}/> } else { <Farewell/> }
     <Journey/>
     <Album/>

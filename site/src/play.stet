@@ -47,6 +47,7 @@ fn celebrate(postcard: Postcard) {
   var pasted = copy @book
   pasted.paste(postcard)
   shelf.add(pasted)
+  scroll_to_the_note()
 
   // On a phone, the quest's note may be scrolled out of sight.
   toasts.show("Found out! {postcard.solution}", kind: :success)
@@ -110,4 +111,8 @@ pub fn next_morning() {
 fn begin_quest() {
   pause()
   @is_guided = false
+  scroll_to_the_note()
 }
+
+// A new question or answer is at the top of the column beside the picture.
+fn scroll_to_the_note() { Window.scroll("notebook", 0, 0) }

@@ -72,3 +72,35 @@ h2 {
   background: #ffe9a0;
   font-weight: 600;
 }
+
+@media (orientation: landscape) and (width >= 667px) and ((width < 860px) or (height < 520px)) {
+  .quest {
+    gap: 6px;
+  }
+
+  h2 {
+    margin-top: -2px;
+    font-size: 1.1rem;
+  }
+
+  .pictured {
+    --badge-size: 36px;
+    gap: 8px;
+  }
+
+  .pictured :global(.portrait) {
+    width: 44px;
+    height: 44px;
+  }
+
+  .overheard,
+  .solution {
+    font-size: 0.95rem;
+  }
+
+  .progress,
+  .progress label {
+    gap: 4px;
+    font-size: 0.8rem;
+  }
+}

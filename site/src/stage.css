@@ -84,3 +84,17 @@ svg {
   font: 700 1.5rem var(--font-heading);
   font-variant-numeric: lining-nums tabular-nums;
 }
+
+/* In a low window the camera moves in, so that what's said is still large enough to read. */
+@media (width >= 667px) and (height < 520px) {
+  .camera {
+    scale: 1.25;
+    translate: 0 -56px;
+  }
+
+  .clock {
+    inset: 6px auto auto 6px;
+    padding: 0 10px;
+    font-size: 1.1rem;
+  }
+}

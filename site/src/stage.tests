@@ -131,8 +131,8 @@ test "a wide, low window shows the whole of the first bowl" {
 
 fn expect_framed_in_any_window(tab: BrowserTab, time: Str) {
   go_to(tab, time)
-  for width in [320, 859, 860, 1100, 1920, 3840] {
-    for height in [360, 859, 1100, 2560] {
+  for width in [320, 667, 859, 860, 1100, 1920, 3840] {
+    for height in [360, 519, 859, 1100, 2560] {
       tab.resize(width, height)
       expect_all_in_frame(tab)
     }

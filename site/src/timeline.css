@@ -107,3 +107,14 @@ input::-moz-range-thumb {
   color: var(--faded-ink);
   font-size: 0.75rem;
 }
+
+@media (orientation: landscape) and (width >= 667px) and ((width < 860px) or (height < 520px)) {
+  .timeline {
+    --tallest-mark: 56px;
+  }
+
+  .hours {
+    margin-top: -2px;
+    line-height: 1;
+  }
+}

@@ -45,9 +45,11 @@ pub fn open_without_motion() -> BrowserTab {
   tab
 }
 
-// Comes back with this scrapbook, without motion, in a window of this size.
+// Comes back with this scrapbook, without motion, in a window of this size. One that's as small as
+// a phone's has a touch screen, for which the look makes its controls larger.
 pub fn open_in_window(book: Scrapbook, width: Int, height: Int) -> BrowserTab {
   tab = open_blank_tab()
+  if min(width, height) < 500 { tab.add_touch_screen() }
   tab.resize(width, height)
   tab.set_reduced_motion(true)
   tab.store(:local, "scrapbook", json.encode(book))
