@@ -69,6 +69,38 @@ test "after the last quest, the camera still hops and rides" {
   expect tab.is_visible("Scrapbook (6)") and tab.count(css(".toast")) == 0
 }
 
+// Plays a whole morning by the hints, and returns the rumors that quests 4 and 6 are about.
+fn rumors_asked(number: Int, reloads_after_five: Bool) -> (Text, Text) {
+  tab = open_with(book_after(number, 0))
+  tab.set_reduced_motion(true)
+  var asked = List<Text>()
+  for quest in 1..=6 {
+    if quest == 6 and reloads_after_five { tab.reload() }
+    asked.push(shown(tab, ".clue").split(' ').list()[1])
+    follow_the_hints(tab)
+    tab.click(css(".quest button"))
+  }
+
+  expect tab.is_visible("Scrapbook (6)")
+  (asked[3], asked[5])
+}
+
+test "the last quest isn't about the rumor that the fourth has traced" {
+  set_time_limit(240s)
+  (number, reloads, traced, others) = each(
+    (83, false, "ghost", ["hat", "fish", "love"]),
+    (83, true, "ghost", ["hat", "fish", "love"]),
+    (79, false, "love", ["fish", "money", "ghost"]),
+  )
+  (fourth, sixth) = rumors_asked(number, reloads)
+  expect fourth == traced and others.has(sixth)
+}
+
+test "a morning with only one rumor that suits asks about it twice, and gives six postcards" {
+  set_time_limit(240s)
+  expect rumors_asked(714, reloads_after_five: false) == ("ghost", "ghost")
+}
+
 // Only one rumor goes far enough on morning 714, and this leaves the camera on it, with one of its
 // two questions still to be asked.
 fn open_on_the_only_rumor() -> BrowserTab {
