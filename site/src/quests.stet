@@ -44,7 +44,7 @@ pub spec fn can_ask(ride: Ride, theme: Theme) -> Bool {
   any thing: Thing { can_ask_about(ride, theme, thing) }
 }
 
-spec fn can_ask_about(ride: Ride, theme: Theme, thing: Thing) -> Bool {
+pub spec fn can_ask_about(ride: Ride, theme: Theme, thing: Thing) -> Bool {
   theme.suits(ride.morning.value, thing) and thing != ride.thing and is_reachable(ride, thing)
 }
 

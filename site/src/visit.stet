@@ -36,10 +36,24 @@ pub type Visit {
     }
   }
 
+// A postcard names everyone who held its thing, which gives away any other question about it. So a
+// quest is about such a thing only if all that it could be about have postcards that morning.
+spec fn repeats_only_if_it_must(game: Game, book: Scrapbook, day: Int) -> Bool {
+  quest = game.quest else return true
+  not has_postcard(book, day, quest.thing) or every other: Thing {
+    has_postcard(book, day, other) or not quests.can_ask_about(game.ride, quest.theme, other)
+  }
+}
+
+spec fn has_postcard(book: Scrapbook, day: Int, thing: Thing) -> Bool {
+  any postcard in book.postcards { postcard.day == day and postcard.thing == thing }
+}
+
 // Opens the scrapbook's latest morning, as both a reload and "Begin the next morning" do.
 pub fn Visit.new(book: Scrapbook) -> Visit {
   claim result.day == book.day and result.found is none
   claim if result.game.quest is some(quest) { not book.has(book.day, quest.theme) }
+  claim repeats_only_if_it_must(result.game, book, book.day)
   claim if result.game.quest is none {
     every theme: Theme {
       book.has(book.day, theme) or not quests.can_ask(result.game.ride, theme)
@@ -81,6 +95,7 @@ pub fn Visit.next_quest(edit self, book: Scrapbook) {
   claim @game.ride.thing == old @game.ride.thing and @game.ride.time == old @game.ride.time
   claim @found is none
   claim if @game.quest is some(quest) { not book.has(@day, quest.theme) }
+  claim repeats_only_if_it_must(@game, book, @day)
   claim if @game.quest is none {
     every theme: Theme {
       book.has(@day, theme) or not quests.can_ask(@game.ride, theme)

@@ -2,7 +2,7 @@
 import json
 import ./cast { Person }
 import ./morning { Morning }
-import ./player { solve }
+import ./player { book_after, solve }
 
 // Checks a postcard against the record and the cast, without the help of the quest's own code.
 fn expect_true(postcard: Postcard, record: Morning) {
@@ -92,17 +92,35 @@ fn garnish_postcard(is_by_coin: Bool) -> Postcard {
   solve(edit visit)
 }
 
-fn thing_asked_after(pasted: [Postcard]) -> Thing {
+fn thing_asked_on(day: Int, pasted: [Postcard]) -> Thing {
   var book = Scrapbook()
+  book.turn_past(day - 1)
   for postcard in pasted { book.paste(postcard) }
   Visit(book).game.quest?.thing else panic("there's no quest")
 }
 
 test "a quest passes over a thing that's been ridden this morning, but not on another" {
   (direct, detour) = (garnish_postcard(is_by_coin: false), garnish_postcard(is_by_coin: true))
-  expect thing_asked_after([direct]) == :rosy_coin
-  expect thing_asked_after([direct, Postcard { ..detour, day: 2 }]) == :rosy_coin
+  expect thing_asked_on(1, [direct]) == :rosy_coin
+  expect thing_asked_on(1, [direct, Postcard { ..detour, day: 2 }]) == :rosy_coin
 
-  other = thing_asked_after([detour])
+  other = thing_asked_on(1, [detour])
   expect other.kind == :coin and other != :rosy_coin
+}
+
+test "either rumor question passes over the other's rumor, however well it would suit" {
+  set_time_limit(240s)
+  (day, theme) = (each(1..=50), each(Theme.truth, Theme.tall_tale))
+  all = book_after(day, 6).postcards
+  rest = all.filter(it => it.thing.kind != :rumor)
+  other = all.first_where(it => it.thing.kind == :rumor and it.theme != theme)
+    else panic("the other question has no postcard")
+  for rumor in Thing.all.filter(thing => thing.kind == :rumor) {
+    pasted = rest + [Postcard { ..other, thing: rumor }]
+    asked = thing_asked_on(day, pasted)
+    expect asked.kind == :rumor and asked != rumor
+
+    // Another morning's postcard makes no difference.
+    expect thing_asked_on(day, pasted + [Postcard { ..other, day: day + 1, thing: asked }]) == asked
+  }
 }
