@@ -44,6 +44,8 @@ It's written in Stet, whose pages are experimental, and it has been tried only i
   an empty one if that can't be read either.
 - A browser has no lock on its storage, so if two tabs save within a few milliseconds, one's change
   may be lost.
+- A quest stays as it was set. So a postcard that arrives later, from another tab or after a crash,
+  can be about the same rumor.
 - A morning's last hour may be quiet. On morning 2535, nothing changes hands after 8:11.
 
 ## The rules, and how they're kept
@@ -58,7 +60,8 @@ Lying in the same boat isn't a meeting. A rumor is a thing too, held by the last
 | Rewinding shows the very same morning. | A tab's record is always the one that its morning's number gives. Moving the clock, hopping and setting a quest change neither. Moving the clock away and back leaves the camera and its quest exactly as they were, though an answer that's found on the way is kept. | That the picture's shapes, its sky and its words are the same on the way back, on mornings 1 to 3. That a reload opens the same number. |
 | A quest is set only when a chain of meetings leads to the answer. | While there's a quest, there's a chain from the camera's thing to the quest's, however far you stray. Its clue is a meeting of that thing that really happens, and every hint can be followed. Riding that thing to dawn or to closing time, as the quest asks, answers it. | That the hints get there, by a shortest chain. The wording of clues and hints. |
 | An answer is true, and has to be reached. | It's the person who holds the thing at that end of the morning. It appears only when the camera is on the thing, and that person holds it or is handing it over. | That it's the right end for the question, so that a gardener grew the garnish and a potter made the bowl. The postcard's words and chart. |
-| The quests don't run out early. | A new quest is on a question that the scrapbook lacks for that morning. There is one whenever a chain leads to another thing that suits such a question. Wherever the camera goes, it's worked out correctly whether another can be asked, or is about the camera's own thing and has to wait for a hop. | That the farewell note says so. Which things suit a question, and which is preferred. That days 1 to 100 have all six in order, with or without reloads, if you follow the hints. |
+| The quests don't run out early. | A new quest is on a question that the scrapbook lacks for that morning. There is one whenever a chain leads to another thing that suits such a question. Wherever the camera goes, it's worked out correctly whether another can be asked, or is about the camera's own thing and has to wait for a hop. | That the farewell note says so. Which things suit a question, and the lesser preferences among them. That days 1 to 100 have all six in order, with or without reloads, if you follow the hints. |
+| A morning asks about one rumor twice only when no other could be asked about. | When a quest is set, after a reload too, it's about a thing that has one of that morning's postcards only if every thing that could be asked about from there has one. | That merely riding a rumor doesn't rule it out. That morning 714, where only one rumor suits, still gives six postcards. |
 | The camera hops only at a meeting. | A hop succeeds just when the two things are meeting, and they're then in one boat or in two that touch. Every meeting allows one, and each is added to the journey. Moving the clock and setting a quest leave the camera on its thing. | How long a meeting lasts, and that the page offers the right hops. |
 | The scrapbook only grows. | Pasting a postcard or beginning a morning keeps every earlier postcard, and never turns the day back. Joining two copies gives a postcard for each question that either has answered, and no others. | Saving and loading it, with several tabs and a killed browser too. |
 | Every mark can be seen whole. | The places worked out for the marks are in order, inside the row and clear of each other. One is away from where it was wanted only if it's up against a neighbor or the row's end. They're narrowed only if they don't fit. | Measuring the row, finding each time on it, and drawing the marks and stems there. Which of two marks gives way. That a press goes to the mark's own time, and moves no mark. |

@@ -59,16 +59,22 @@ pub fn Game.hop(edit self, onto: Thing) {
 }
 
 // Begins a new journey from where the camera is, with a quest if there's one that it can reach.
-pub fn Game.set_quest(edit self, themes: [Theme], stale: [Thing]) {
+pub fn Game.set_quest(edit self, themes: [Theme], traced: [Thing], stale: [Thing]) {
   claim @ride.thing == old @ride.thing and @ride.time == old @ride.time
   claim identical(@ride.morning, old @ride.morning)
   claim if @quest is some(quest) { themes.has(quest.theme) and not quest.is_answered(@ride) }
+  claim if @quest is some(quest) and traced.has(quest.thing) {
+    every other: Thing {
+      traced.has(other) or not quests.can_ask_about(@ride, quest.theme, other)
+    }
+  }
+
   claim if @quest is none {
     every theme in themes { not quests.can_ask(@ride, theme) }
   }
 
   @ride = Ride(@ride.morning, @ride.thing, @ride.time)
-  @quest = quests.choose(@ride, themes, stale)
+  @quest = quests.choose(@ride, themes, traced, stale)
   @way = if @quest is some(quest) { way_to(@ride, quest.thing) } else { [] }
 }
 

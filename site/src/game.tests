@@ -3,7 +3,7 @@ import ./samples { short_morning }
 
 fn game_on(thing: Thing, themes: [Theme]) -> Game {
   var game = Game(Ride(Frozen.of(short_morning()), thing, 5000))
-  game.set_quest(themes, [])
+  game.set_quest(themes, [], [])
   game
 }
 
@@ -75,7 +75,7 @@ fn follow_the_steps(edit game: Game, quest: Quest) {
 test "each of a morning's six quests is answered in par, and in sight of the person who's named" {
   var game = Game(first_noodles(each(1..=100)))
   for theme in Theme.all {
-    game.set_quest([theme], [])
+    game.set_quest([theme], [], [])
     quest = copy game.quest else panic("there's no quest")
     follow_the_steps(edit game, quest)
     expect game.ride.legs().size == quest.par + 1

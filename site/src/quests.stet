@@ -48,9 +48,10 @@ pub spec fn can_ask_about(ride: Ride, theme: Theme, thing: Thing) -> Bool {
   theme.suits(ride.morning.value, thing) and thing != ride.thing and is_reachable(ride, thing)
 }
 
-// A quest on the first of these themes that has one. It prefers one that leaves some riding to do
-// after the last hop, and then one whose thing isn't `stale`.
-pub fn choose(ride: Ride, themes: [Theme], stale: [Thing]) -> Quest? {
+// A quest on the first of these themes that has one. Above all, it prefers one whose thing isn't
+// `traced`. Next comes one that leaves some riding to do after the last hop, and then one whose
+// thing isn't `stale`.
+pub fn choose(ride: Ride, themes: [Theme], traced: [Thing], stale: [Thing]) -> Quest? {
   claim if result is some(quest) {
     is_reachable(ride, quest.thing) and quest.thing != ride.thing
   }
@@ -59,14 +60,25 @@ pub fn choose(ride: Ride, themes: [Theme], stale: [Thing]) -> Quest? {
     themes.has(quest.theme) and quest.is_fair(ride.morning.value)
   }
 
+  claim if result is some(quest) and traced.has(quest.thing) {
+    every other: Thing {
+      traced.has(other) or not can_ask_about(ride, quest.theme, other)
+    }
+  }
+
   claim if result is none {
     every theme in themes { not can_ask(ride, theme) }
   }
 
   for theme in themes {
     quests = Thing.all.filter_map(thing => quest_for(ride, theme, thing))
+    prove every other: Thing {
+      if can_ask_about(ride, theme, other) { quests.any(quest => quest.thing == other) }
+    }
+
     best = quests.min_by(
       quest => (
+        traced.has(quest.thing),
         quest.is_given_away(ride.morning.value),
         stale.has(quest.thing),
         (quest.par - theme.hops).abs(),
@@ -89,6 +101,7 @@ fn quest_for(ride: Ride, theme: Theme, thing: Thing) -> Quest? {
   }
 
   claim if result is some(quest) { quest.theme == theme and quest.is_fair(ride.morning.value) }
+  claim if result is some(quest) { quest.thing == thing }
   claim if result is none { not can_ask_about(ride, theme, thing) }
 
   if not theme.suits(ride.morning.value, thing) { return none }

@@ -57,6 +57,11 @@ pub fn Scrapbook.themes_left(self, day: Int) -> List<Theme> {
   Theme.all.filter(theme => not @has(day, theme))
 }
 
+// The things that the morning's postcards are about.
+pub fn Scrapbook.things_traced(self, day: Int) -> List<Thing> {
+  @postcards.filter(postcard => postcard.day == day).map(postcard => postcard.thing)
+}
+
 pub fn Scrapbook.things_ridden(self, day: Int) -> List<Thing> {
   @postcards
     .filter(postcard => postcard.day == day)

@@ -102,7 +102,7 @@ pub fn Visit.next_quest(edit self, book: Scrapbook) {
     }
   }
 
-  @game.set_quest(book.themes_left(@day), book.things_ridden(@day))
+  @game.set_quest(book.themes_left(@day), book.things_traced(@day), book.things_ridden(@day))
   @found = none
 }
 
@@ -124,7 +124,7 @@ pub fn Visit.outlook(self, book: Scrapbook) -> Outlook {
 
   themes = book.themes_left(@day)
   if themes.is_empty() { return :all_answered }
-  if quests.choose(@game.ride, themes, []) is not none { return :another_quest }
+  if quests.choose(@game.ride, themes, [], []) is not none { return :another_quest }
   is_waiting = themes.any(theme => theme.suits(@game.ride.morning.value, @game.ride.thing))
   if is_waiting { :after_a_hop } else { :out_of_reach }
 }
