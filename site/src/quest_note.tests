@@ -1,5 +1,8 @@
 import test_tabs { BrowserTab, css, wait }
-import ./visitor { follow_the_hints, go_to, open_market, open_without_motion, ride, shown }
+import ./player { book_after }
+import ./visitor {
+  follow_the_hints, go_to, open_in_window, open_market, open_without_motion, ride, shown,
+}
 
 with test_tabs
 
@@ -157,5 +160,16 @@ test "nothing covers the lit button, whichever mark the clock is at" {
       // It has to stay on top with the pointer on it, too.
       point_at_the_lit_button(tab)
     }
+  }
+}
+
+test "quick answers show one message at a time, which goes when the next quest is asked for" {
+  set_time_limit(240s)
+  tab = open_in_window(book_after(1, 0), 1280, 800)
+  for (_, _, solution) in first_morning {
+    follow_the_hints(tab)
+    expect tab.count(css(".toast")) == 1 and tab.has_text(css(".toast"), "Found out! {solution}")
+    tab.click(css(".quest button"))
+    expect tab.count(css(".toast")) == 0
   }
 }
