@@ -22,6 +22,9 @@ claim never uses play.next_morning except [notebook.Farewell]
 // The page saves only by adding to the scrapbook, so no handler can replace it.
 claim never uses Storage.set except [shelf.add]
 
+// A toast that's shown this way can't be taken back, so it could outlast what it's about.
+claim never uses toasts.show
+
 var listener = shortcuts.Listener()
 var shows_help = false
 

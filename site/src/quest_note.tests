@@ -1,7 +1,7 @@
 import test_tabs { BrowserTab, css, wait }
 import ./player { book_after }
 import ./visitor {
-  follow_the_hints, go_to, open_in_window, open_market, open_without_motion, ride, shown,
+  follow_the_hints, go_to, open_in_window, open_market, open_without_motion, ride, shown, slide_to_the_answer,
 }
 
 with test_tabs
@@ -170,6 +170,32 @@ test "quick answers show one message at a time, which goes when the next quest i
     follow_the_hints(tab)
     expect tab.count(css(".toast")) == 1 and tab.has_text(css(".toast"), "Found out! {solution}")
     tab.click(css(".quest button"))
+    expect tab.count(css(".toast")) == 0
+  }
+}
+
+type Meanwhile = nothing | point_at_it | focus_it | dismiss_it | open_the_scrapbook | run_the_clock
+
+test "whatever is done while the message shows, it goes with its quest, and the next one comes" {
+  set_time_limit(120s)
+  tab = open_market()
+  meanwhile = each(Meanwhile.all)
+  for _ in 0..2 {
+    slide_to_the_answer(tab)
+    expect tab.count(css(".toast")) == 1 and tab.has_text(css(".toast"), shown(tab, ".solution"))
+    match meanwhile {
+      :nothing => {}
+      :point_at_it => tab.hover(css(".toast"))
+      :focus_it => tab.focus("Dismiss")
+      :dismiss_it => tab.click(css(".toast button"))
+      :open_the_scrapbook => {
+        tab.press_in(css(".album button"), "enter")
+        tab.click("Close")
+      }
+      :run_the_clock => tab.click(css(".run:enabled"))
+    }
+
+    tab.press_in("Next quest", "enter")
     expect tab.count(css(".toast")) == 0
   }
 }
