@@ -37,6 +37,8 @@ It's written in Stet, whose pages are experimental, and it has been tried only i
   buttons that don't fit scroll in their own row, which brings a lit one into sight. The column with
   the quest scrolls too, and goes back to its top for each new question or answer. In an upright or
   narrower window, the parts are stacked.
+- **"Found out!"** shows for the newest answer only. It goes after five seconds, or when you go on
+  to the next quest or finish the morning.
 
 ## Limits
 
@@ -80,6 +82,7 @@ compiler checks what the page may do around it:
 - The picture can't read the real clock, random numbers or `play`'s state (stage.stet and
   package.stet).
 - Only `shelf.add`, which joins what it's given to what's there, saves anything (app.stet).
+- Nothing shows the kind of toast that can't be taken back (app.stet).
 
 Two things are left to the page tests. One is that the handlers make the right calls: `play` could
 still put back an old copy of its visit, or forget to save. The other is what the views draw, since

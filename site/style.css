@@ -96,6 +96,11 @@ h3 {
   pointer-events: none;
 }
 
+/* "Found out!" has a blank button only so that it can be taken back (see `play.announce`). */
+.toast button:empty {
+  display: none;
+}
+
 .thing-badge {
   flex: none;
   width: var(--badge-size, 26px);

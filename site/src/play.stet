@@ -48,9 +48,15 @@ fn celebrate(postcard: Postcard) {
   pasted.paste(postcard)
   shelf.add(pasted)
   scroll_to_the_note()
+  announce(postcard.solution)
+}
 
-  // On a phone, the quest's note may be scrolled out of sight.
-  toasts.show("Found out! {postcard.solution}", kind: :success)
+// On a phone, the quest's note may be scrolled out of sight. A toast that has a button is the only
+// kind that can be taken back, which happens when this action is stopped or restarted.
+action announce(solution: Text) {
+  restart if running
+
+  _ = await toasts.show_with_button("Found out! {solution}", "", kind: :success, duration: 5s)
 }
 
 pub fn pause() { @trip = none }
@@ -111,6 +117,7 @@ pub fn next_morning() {
 fn begin_quest() {
   pause()
   @is_guided = false
+  announce.stop()
   scroll_to_the_note()
 }
 

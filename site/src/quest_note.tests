@@ -1,7 +1,8 @@
 import test_tabs { BrowserTab, css, wait }
 import ./player { book_after }
 import ./visitor {
-  follow_the_hints, go_to, open_in_window, open_market, open_without_motion, ride, shown, slide_to_the_answer,
+  follow_the_hints, go_to, open_in_window, open_market, open_without_motion, ride, shown,
+  slide_to_the_answer,
 }
 
 with test_tabs
