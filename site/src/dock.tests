@@ -1,8 +1,10 @@
 // In a window that's wider than tall, all that it takes to play is in sight at once.
 import test_tabs { BoundingBox, BrowserTab, css }
 import ./cast { Person }
+import ./game { first_noodles }
 import ./player { book_after }
-import ./visitor { open_in_window, press_middle, shown }
+import ./things { Thing }
+import ./visitor { go_to, open_in_window, press_middle, shown, travel_to }
 
 with test_tabs
 
@@ -66,7 +68,7 @@ fn expect_ready_to_play(tab: BrowserTab, width: Int, height: Int) {
 // The smallest, the lowest, the squarest, and those on each side of a change of layout.
 const windows = [
   (667, 375), (859, 375), (1920, 375), (667, 519), (860, 519), (667, 520), (859, 520), (860, 520),
-  (667, 666), (859, 858), (860, 859), (3840, 2160),
+  (667, 666), (859, 858), (860, 859), (3840, 2160), (1920, 520),
 ]
 
 test "any window that's wider than tall shows all that's needed, at each step of two quests" {
@@ -101,5 +103,23 @@ test "a lit hop button is brought into sight, and kept there when the window cha
   for (width, height) in reverse windows {
     tab.resize(width, height)
     expect_ready_to_play(tab, width, height)
+  }
+}
+
+// The traders are lowest in the picture from the top of a pile in the nearest lane, and their
+// speech is highest from the bottom of one in the farthest.
+test "the picture shows all of the largest meetings, in the nearest lane and the farthest" {
+  set_time_limit(240s)
+  (day, thing, time) = each((18, Thing.ghost_rumor, "6:59"), (1, Thing.black_bowl, "6:53"))
+  tab = open_in_window(book_after(day, 6), 1280, 800)
+  var camera = first_noodles(day)
+  travel_to(tab, edit camera, thing)
+  go_to(tab, time)
+  expect tab.count(css(".target")) >= 4
+  for (width, height) in reverse windows {
+    tab.resize(width, height)
+    expect_ready_to_play(tab, width, height)
+    expect_in_sight(tab, ".target", width, height)
+    expect not tab.bounding_box(css(".speech")).overlaps(tab.bounding_box(css(".clock")))
   }
 }
