@@ -85,11 +85,18 @@ svg {
   font-variant-numeric: lining-nums tabular-nums;
 }
 
+/* A picture that's cropped hard loses more sky than water, to keep the nearest lane in it. */
+@container (aspect-ratio > 2.5) {
+  .camera {
+    translate: 0 -30px;
+  }
+}
+
 /* In a low window the camera moves in, so that what's said is still large enough to read. */
 @media (width >= 667px) and (height < 520px) {
   .camera {
-    scale: 1.25;
-    translate: 0 -56px;
+    scale: 1.2;
+    translate: 0 -82px;
   }
 
   .clock {
