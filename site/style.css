@@ -115,6 +115,7 @@ h3 {
   }
 
   .masthead {
+    flex-wrap: nowrap;
     padding: 2px 4px 0 12px;
   }
 

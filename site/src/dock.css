@@ -95,13 +95,12 @@ p {
   }
 
   .riding {
-    --badge-size: 34px;
-    gap: 6px;
     max-width: 45%;
   }
 
+  /* In a wide font, the words need its room. */
   .riding :global(.thing-badge) {
-    padding: 1px;
+    display: none;
   }
 
   h2 {
