@@ -26,3 +26,20 @@ test "marks are narrowed only once the row is too short for them" {
   expect spread(wanted, 72).map(it => (it.left(), it.width)) == [(0, 28), (28, 16), (44, 28)]
   expect spread(wanted, 71).map(it => it.width) == [23, 16, 23]
 }
+
+type Spots = List<u8> where it.size <= 12
+
+test "the marks that have room all stay put, if the others fit between them" (spots: Spots) {
+  wanted = spots.sorted().map(spot => Int(spot) + 10)
+  has_room = wanted.map(own => wanted.count(other => (other - own).abs() < 20) == 1)
+
+  // This packs the others as far left as they'll go, to see whether they fit.
+  var earliest = 10
+  for n, own in wanted {
+    if has_room[n] and own < earliest { return }
+    earliest = 20 + if has_room[n] { own } else { earliest }
+  }
+
+  if earliest - 10 > 275 { return }
+  for n, middle in middles(wanted, 275) { expect middle == wanted[n] or not has_room[n] }
+}

@@ -1,6 +1,7 @@
 // These tests set quests as the page does, from a scrapbook that fills up.
 import json
 import ./cast { Person }
+import ./journeys { Strand }
 import ./morning { Morning }
 import ./player { book_after, solve }
 
@@ -122,5 +123,10 @@ test "either rumor question passes over the other's rumor, however well it would
 
     // Another morning's postcard makes no difference.
     expect thing_asked_on(day, pasted + [Postcard { ..other, day: day + 1, thing: asked }]) == asked
+
+    // Nor does having ridden every other thing rule them out.
+    strands =
+      Thing.all.filter(thing => thing != rumor).map(thing => Strand { ..other.strands[0], thing })
+    expect thing_asked_on(day, rest + [Postcard { ..other, thing: rumor, strands }]) != rumor
   }
 }
