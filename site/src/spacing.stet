@@ -66,11 +66,8 @@ fn settle(wishes: [Int], spare: Size) -> List<Int> {
     invariant is_snug(spaces, wishes, spare)
     invariant every n in turns[..at] { n == 0 or spaces[n - 1] <= spaces[n] }
 
-    spaces = List.filled_by(spaces.size, n => if n < firm {
-      min(spaces[n], spaces[firm])
-    } else {
-      max(spaces[n], spaces[firm])
-    })
+    ground = spaces[firm]
+    spaces = spaces[..firm].map(it => min(it, ground)) + spaces[firm..].map(it => max(it, ground))
   }
 
   spaces
