@@ -10,11 +10,13 @@ limes, coins, bowls and gossip from 6:00 to 9:00. You start on a bowl of noodles
   before a rumor grew. "Show the way" lights up the button to press next.
 - Each answer pastes a postcard of the journey into your **scrapbook**. After the last quest, there's
   a new morning.
+- Your **field notes** (N) have every meeting of every thing that you've ridden, and can lead you to
+  any thing in them.
 
-The scrapbook and the morning's number are kept in your browser. A reload puts you back on that
-morning's first bowl, with a fresh quest on the first question that you haven't answered, so an
-unfinished journey isn't kept. If your device asks for reduced motion, the clock jumps from stop to
-stop.
+The scrapbook, the notes and the morning's number are kept in your browser. A reload puts you back
+on that morning's first bowl, with a fresh quest on the first question that you haven't answered, so
+an unfinished journey isn't kept. If your device asks for reduced motion, the clock jumps from stop
+to stop.
 
 If the browser crashes, the latest postcards come back a moment after the page opens, so it may
 first ask a question that you've already answered. So may a second tab. A question keeps the first
@@ -26,6 +28,28 @@ It's written in Stet, whose pages are experimental, and it has been tried only i
     stet prove          # proves the claims
     stet test           # runs the tests
     stet release        # writes the site to site/dist
+
+## Field notes
+
+- **What's noted.** A thing is *ridden* once the camera has been on it that morning, the first bowl
+  too. Each of its meetings is *noted* at once, and whole. The other things in noted meetings are
+  *seen*, and the rest are unknown. Clues and hints add nothing, and the notes never shrink.
+- **The notes** pause the clock. Their button counts the things ridden, out of all that can be
+  reached from the first bowl. They show ridden and seen things by kind, and the chosen one's noted
+  meetings in order of time. They name no people and no unknown things. The clue's things are
+  flagged for as long as the clue shows, so not once its quest is answered.
+- **The way** to a thing has the fewest hops by noted meetings alone. Where two things have several
+  noted meetings it names the earliest, but the hop's button is lit at any of them.
+- **"Lead me there"** lights the button to press next, and moves neither camera nor clock. The way is
+  worked out afresh after each hop, and when another tab adds to the notes, but never by the clock.
+  So following it takes no more hops than it says, and fewer if a hop brings a short cut to light.
+- **A lead** turns off "Show the way", and replaces any other. It ends on arrival, on Stop, on
+  turning on "Show the way", on a reload, and with another quest or morning. It goes on past an
+  answer, and past "Finish the morning", which begins neither.
+- **Each morning has its own notes,** which outlast reloads and crashes, and two tabs' notes add up.
+  The things in a morning's postcard journeys count as ridden. Riding all that can be reached earns
+  the morning a "Rode everything" seal in the scrapbook, for good.
+- Mornings, quests and postcards are the same whatever the notes hold.
 
 ## What the page shows
 
@@ -39,6 +63,7 @@ It's written in Stet, whose pages are experimental, and it has been tried only i
   narrower window, the parts are stacked.
 - **"Found out!"** shows for the newest answer only. It goes after five seconds, or when you go on
   to the next quest or finish the morning.
+- **Every bubble** has its speaker's name, and **every coin** has its own outline and emblem.
 
 ## Limits
 
