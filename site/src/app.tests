@@ -12,7 +12,7 @@ test "the morning opens on the first bowl of noodles, as it's served" {
   expect shown(tab, ".clock") == "6:19"
   expect shown(tab, ".riding h2") == "Riding the red bowl"
   expect shown(tab, ".riding p") == "Mae Noi hands it to Heng."
-  expect shown(tab, ".speech") == "Careful, it's hot!"
+  expect shown(tab, ".speech text") == "Mae Noi | Careful, it's hot!"
   expect shown(tab, ".hop") == "plump lime | rosy coin"
   expect tab.count(css(".boat")) == 16 and tab.count(css(".thing")) == 40
 }

@@ -39,8 +39,8 @@ test "on a phone that's turned sideways, the first quest needs no scrolling" {
   set_time_limit(120s)
   (width, height) = each((844, 390), (667, 375))
   tab = open_in_window(book_after(1, 0), width, height)
-  expect shown(tab, ".speech, .hop, .quest h2")
-    == "Careful, it's hot! | plump lime | rosy coin | Who grew the garnish?"
+  expect shown(tab, ".speech text, .hop, .quest h2")
+    == "Mae Noi | Careful, it's hot! | plump lime | rosy coin | Who grew the garnish?"
   for part in ["[data-thing=red_bowl]", "[data-person=noi] .face", "[data-person=heng] .face"] {
     expect_in_sight(tab, part, width, height)
   }

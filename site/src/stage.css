@@ -68,6 +68,11 @@ svg {
   font: italic 14px var(--font-heading);
 }
 
+.speech .speaker {
+  fill: var(--chili);
+  font: 700 13px var(--font-heading);
+}
+
 .dawn-light {
   fill: #ff9a4a;
   pointer-events: none;

@@ -86,17 +86,21 @@ view Speech(ride: Ride, seen: Scene) {
   giver = ride.morning.giver(clock.beat_at(ride.time), ride.thing)
   boat = seen.boats.first_where(it => it.person == giver) else panic("a scene has every boat")
 
-  // The text is fitted to this width, so that the bubble suits it in any font.
+  // The texts are fitted to these widths, so that the bubble suits them in any font.
   width = F64(line.size) * 6.0
+  name_width = F64(giver.title.size) * 6.8
+  middle = boat.reach * width / 4.0
 
   <g
     class="speech"
     transform="translate({(boat.at + Point { x: boat.reach * 62.0, y: -158.0 }).pair()})"
   >
     <path d="M-9 12 0 54 9 12Z"/>
-    <g transform="translate({boat.reach * width / 4.0} 0)">
-      <rect x={-width / 2.0 - 14.0} y="-15" width={width + 28.0} height="30" rx="15"/>
-      <text y="4.5" textLength={width} lengthAdjust="spacingAndGlyphs">{line}</text>
-    </g>
+    <rect x={-name_width / 2.0 - 9.0} y="-16" width={name_width + 18.0} height="24" rx="8"/>
+    <rect x={middle - width / 2.0 - 14.0} y="-4" width={width + 28.0} height="22" rx="11"/>
+    <text class="speaker" y="-3.5" textLength={name_width} lengthAdjust="spacingAndGlyphs">
+      {giver.title}
+    </text>
+    <text x={middle} y="11.5" textLength={width} lengthAdjust="spacingAndGlyphs">{line}</text>
   </g>
 }

@@ -156,3 +156,14 @@ test "a window of any shape shows the camera's thing, its meeting and what's sai
   // The rumor is told in the farthest lane, and then in the longest words that anyone says.
   for time in ["7:13", "7:51"] { expect_framed_in_any_window(tab, time) }
 }
+
+test "every bubble names the person who hands the thing over, or whispers it" {
+  set_time_limit(120s)
+  tab = open_without_motion()
+  if each(false, true) { visitor.hop_at(tab, "6:37", "fish rumor") }
+  for n in 1..=tab.count(css(".mark")) {
+    tab.click(css(".mark:nth-child({n})"))
+    giver = shown(tab, ".riding p").replace("whispers", "hands").cut_text(" hands it").0
+    expect shown(tab, ".speech .speaker") == giver
+  }
+}
