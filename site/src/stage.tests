@@ -1,6 +1,7 @@
 // Rewinding has to show the very same morning, so these tests compare the whole picture.
 import test_tabs { BoundingBox, BrowserTab, css, wait }
 import ./player { book_after }
+import ./things { Thing }
 import ./visitor { go_to, open_market, open_with, open_without_motion, shown }
 
 with test_tabs
@@ -165,5 +166,14 @@ test "every bubble names the person who hands the thing over, or whispers it" {
     tab.click(css(".mark:nth-child({n})"))
     giver = shown(tab, ".riding p").replace("whispers", "hands").cut_text(" hands it").0
     expect shown(tab, ".speech .speaker") == giver
+  }
+}
+
+test "no two coins have the same outline, or the same emblem" {
+  tab = open_market()
+  coins = Thing.all.filter(thing => thing.kind == :coin)
+  for part in ["path:first-child", "path:last-child"] {
+    drawn = coins.filter_map(coin => tab.attribute(css("[data-thing={coin.name}] {part}"), "d"))
+    expect Set.of(drawn).size == 12
   }
 }
