@@ -14,23 +14,84 @@ pub spec fn leads(morning: Morning, from: Thing, hops: [Hop], to: Thing) -> Bool
     and leads(morning, from, hops[..hops.size - 1], last.from)
 }
 
-// The meeting of these two things that's nearest in time.
-fn nearest_meeting(morning: Morning, one: Thing, other: Thing, near: Beat) -> Beat? {
-  claim if result is some(beat) { morning.meet(beat, one, other) }
+// The two things meet, and one of the witnesses is at that meeting.
+pub fn is_witnessed(
+  morning: Morning,
+  witnesses: [Thing],
+  beat: Beat,
+  one: Thing,
+  other: Thing,
+) -> Bool {
+  morning.meet(beat, one, other)
+    and (witnesses.has(one) or witnesses.any(witness => morning.meet(beat, one, witness)))
+}
+
+// The same as `leads`, with a witness at every hop.
+pub spec fn leads_in_sight(
+  morning: Morning,
+  witnesses: [Thing],
+  from: Thing,
+  hops: [Hop],
+  to: Thing,
+) -> Bool {
+  leads(morning, from, hops, to) and every hop in hops {
+    is_witnessed(morning, witnesses, hop.beat, hop.from, hop.onto)
+  }
+}
+
+// The witnessed meeting of these two things that's nearest in time.
+fn nearest_meeting(
+  morning: Morning,
+  witnesses: [Thing],
+  one: Thing,
+  other: Thing,
+  near: Beat,
+) -> Beat? {
+  claim if result is some(beat) { is_witnessed(morning, witnesses, beat, one, other) }
   claim if result is none {
-    every beat: Beat { not morning.meet(beat, one, other) }
+    every beat: Beat { not is_witnessed(morning, witnesses, beat, one, other) }
   }
 
   morning.handovers(one)
-    .filter(beat => morning.meet(beat, one, other))
+    .filter(beat => is_witnessed(morning, witnesses, beat, one, other))
     .min_by(beat => (beat - near).abs())
 }
 
-// A chain with the fewest hops, by breadth-first search.
+// A chain with the fewest hops.
 pub fn find_chain(morning: Morning, from: Thing, to: Thing, near: Beat) -> List<Hop>? {
   claim if result is some(hops) { leads(morning, from, hops, to) }
   claim if result is none {
     every hops: List<Hop> { not leads(morning, from, hops, to) }
+  }
+
+  prove every hops: List<Hop> {
+    leads(morning, from, hops, to) == leads_in_sight(morning, Thing.all, from, hops, to)
+  } by {
+    is_its_own_witness(morning, from, hops, to)
+  }
+
+  find_witnessed_chain(morning, Thing.all, from, to, near)
+}
+
+proof fn is_its_own_witness(morning: Morning, from: Thing, hops: [Hop], to: Thing) {
+  claim leads(morning, from, hops, to) == leads_in_sight(morning, Thing.all, from, hops, to)
+
+  if hops.last() is some(last) {
+    is_its_own_witness(morning, from, hops[..hops.size - 1], last.from)
+  }
+}
+
+// A chain with the fewest hops by witnessed meetings alone, by breadth-first search.
+pub fn find_witnessed_chain(
+  morning: Morning,
+  witnesses: [Thing],
+  from: Thing,
+  to: Thing,
+  near: Beat,
+) -> List<Hop>? {
+  claim if result is some(hops) { is_shortest(morning, witnesses, from, hops, to) }
+  claim if result is none {
+    every hops: List<Hop> { not leads_in_sight(morning, witnesses, from, hops, to) }
   }
 
   var reached: List<Thing> = [from]
@@ -39,17 +100,30 @@ pub fn find_chain(morning: Morning, from: Thing, to: Thing, near: Beat) -> List<
   while searched < reached.size {
     // When the search runs out, this says that the things it reached meet only each other.
     invariant every n in 0..searched {
-      reached[n] != to and meets_only(morning, reached[n], reached)
+      reached[n] != to and meets_only(morning, witnesses, reached[n], reached)
     }
+
+    invariant reached.has(from) and all_shortest(morning, witnesses, from, chains, reached)
+    invariant are_queued(chains, searched)
 
     here = reached[searched]
     if here == to { return chains[searched] }
-    reach_further(morning, from, searched, near, edit reached, edit chains)
+    prove every other: Thing {
+      every hops: List<Hop> {
+        if leads_in_sight(morning, witnesses, from, hops, other) {
+          reached.has(other) or hops.size > chains[searched].size
+        }
+      }
+    } by {
+      lies_further(morning, witnesses, from, chains, reached, searched, hops, other)
+    }
+
+    reach_further(morning, witnesses, from, searched, near, edit reached, edit chains)
     searched += 1
   }
 
-  prove every hops: List<Hop> { not leads(morning, from, hops, to) } by {
-    stays_among(morning, reached, from, hops, to)
+  prove every hops: List<Hop> { not leads_in_sight(morning, witnesses, from, hops, to) } by {
+    stays_among(morning, witnesses, reached, from, hops, to)
   }
 
   none
@@ -58,47 +132,143 @@ pub fn find_chain(morning: Morning, from: Thing, to: Thing, near: Beat) -> List<
 // Adds each thing that `reached[n]` meets and that's new to the search, with a chain to it.
 fn reach_further(
   morning: Morning,
+  witnesses: [Thing],
   from: Thing,
   n: Int,
   near: Beat,
   edit reached: List<Thing>,
   edit chains: List<List<Hop>>,
 ) {
-  proved require 0 <= n < reached.size and all_lead(morning, from, chains, reached)
-  claim all_lead(morning, from, chains, reached)
+  proved require 0 <= n < reached.size and all_shortest(morning, witnesses, from, chains, reached)
+  proved require every other: Thing {
+    reached.has(other) or takes_at_least(morning, witnesses, from, other, chains[n].size + 1)
+  }
+
+  claim all_shortest(morning, witnesses, from, chains, reached)
   claim reached.size >= old reached.size and reached[..old reached.size] == old reached
-  claim meets_only(morning, old reached[n], reached)
+  claim every m in 0..chains.size {
+    chains[m].size
+      == if m < old chains.size { (old chains)[m].size } else { old chains[n].size + 1 }
+  }
+
+  claim meets_only(morning, witnesses, old reached[n], reached)
 
   here = reached[n]
   for at, onto in Thing.all {
+    invariant all_shortest(morning, witnesses, from, chains, reached)
     invariant every other in Thing.all[..at] {
-      every beat: Beat { reached.has(other) or not morning.meet(beat, here, other) }
+      every beat: Beat {
+        reached.has(other) or not is_witnessed(morning, witnesses, beat, here, other)
+      }
     }
 
     if reached.has(onto) { continue }
-    beat = nearest_meeting(morning, here, onto, near) else continue
+    beat = nearest_meeting(morning, witnesses, here, onto, near) else continue
     chains.push(chains[n] + [Hop { beat, from: here, onto }])
     reached.push(onto)
   }
 }
 
-spec fn all_lead(morning: Morning, from: Thing, chains: [List<Hop>], ends: [Thing]) -> Bool {
-  chains.size == ends.size and every n in 0..ends.size { leads(morning, from, chains[n], ends[n]) }
+spec fn takes_at_least(
+  morning: Morning,
+  witnesses: [Thing],
+  from: Thing,
+  to: Thing,
+  count: Int,
+) -> Bool {
+  every hops: List<Hop> {
+    hops.size >= count or not leads_in_sight(morning, witnesses, from, hops, to)
+  }
 }
 
-spec fn meets_only(morning: Morning, thing: Thing, group: [Thing]) -> Bool {
+pub spec fn is_shortest(
+  morning: Morning,
+  witnesses: [Thing],
+  from: Thing,
+  hops: [Hop],
+  to: Thing,
+) -> Bool {
+  leads_in_sight(morning, witnesses, from, hops, to)
+    and takes_at_least(morning, witnesses, from, to, hops.size)
+}
+
+spec fn all_shortest(
+  morning: Morning,
+  witnesses: [Thing],
+  from: Thing,
+  chains: [List<Hop>],
+  ends: [Thing],
+) -> Bool {
+  chains.size == ends.size
+    and every n in 0..ends.size { is_shortest(morning, witnesses, from, chains[n], ends[n]) }
+}
+
+// The chains that are still to be searched from are in order of length, and differ by a hop at
+// most.
+spec fn are_queued(chains: [List<Hop>], searched: Size) -> Bool {
+  every later in searched..chains.size {
+    every earlier in searched..later { 0 <= chains[later].size - chains[earlier].size <= 1 }
+  }
+}
+
+spec fn meets_only(morning: Morning, witnesses: [Thing], thing: Thing, group: [Thing]) -> Bool {
   every other: Thing {
-    every beat: Beat { group.has(other) or not morning.meet(beat, thing, other) }
+    every beat: Beat {
+      group.has(other) or not is_witnessed(morning, witnesses, beat, thing, other)
+    }
+  }
+}
+
+// A thing that the search hasn't reached is further off than the next one that it searches from.
+proof fn lies_further(
+  morning: Morning,
+  witnesses: [Thing],
+  from: Thing,
+  chains: [List<Hop>],
+  reached: [Thing],
+  searched: Size,
+  hops: [Hop],
+  to: Thing,
+) {
+  require reached.has(from) and all_shortest(morning, witnesses, from, chains, reached)
+  require searched < reached.size and are_queued(chains, searched)
+  require every n in 0..searched { meets_only(morning, witnesses, reached[n], reached) }
+  require leads_in_sight(morning, witnesses, from, hops, to)
+  claim reached.has(to) or hops.size > chains[searched].size
+
+  if hops.last() is some(last) {
+    lies_further(
+      morning,
+      witnesses,
+      from,
+      chains,
+      reached,
+      searched,
+      hops[..hops.size - 1],
+      last.from,
+    )
+    prove leads_in_sight(morning, witnesses, from, hops[..hops.size - 1], last.from)
+    if reached.find(last.from) is some(n) {
+      prove takes_at_least(morning, witnesses, from, last.from, chains[n].size)
+      prove chains[n].size < hops.size
+    }
   }
 }
 
 // No chain leads out of a group of things that meet only each other.
-proof fn stays_among(morning: Morning, group: [Thing], from: Thing, hops: [Hop], to: Thing) {
-  require group.has(from) and every thing in group { meets_only(morning, thing, group) }
-  claim group.has(to) or not leads(morning, from, hops, to)
+proof fn stays_among(
+  morning: Morning,
+  witnesses: [Thing],
+  group: [Thing],
+  from: Thing,
+  hops: [Hop],
+  to: Thing,
+) {
+  require group.has(from) and every thing in group { meets_only(morning, witnesses, thing, group) }
+  claim group.has(to) or not leads_in_sight(morning, witnesses, from, hops, to)
 
   if hops.last() is some(last) {
-    stays_among(morning, group, from, hops[..hops.size - 1], last.from)
+    stays_among(morning, witnesses, group, from, hops[..hops.size - 1], last.from)
   }
 }
 

@@ -41,3 +41,14 @@ test "the chain that's found is a shortest one" {
     expect find_chain(record, from, to, 40).map(hops => Int(hops.size)) == distances.get(to)
   }
 }
+
+test "a witnessed chain needs a witness at each of its meetings" {
+  morning = short_morning()
+  expect find_witnessed_chain(morning, [:plump_lime], :gold_coin, :tin_coin, 0) is none
+  expect find_witnessed_chain(morning, [:gold_coin, :tin_coin], :gold_coin, :tin_coin, 0) is none
+  expect find_witnessed_chain(morning, [:plump_lime, :tin_coin], :gold_coin, :tin_coin, 0) == some([
+    Hop { beat: 0, from: :gold_coin, onto: :plump_lime },
+    Hop { beat: 2, from: :plump_lime, onto: :blue_bowl },
+    Hop { beat: 3, from: :blue_bowl, onto: :tin_coin },
+  ])
+}
