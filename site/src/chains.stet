@@ -81,6 +81,15 @@ proof fn is_its_own_witness(morning: Morning, from: Thing, hops: [Hop], to: Thin
   }
 }
 
+// Every thing that a chain leads to, which includes the one that it starts from.
+pub fn reachable(morning: Morning, from: Thing) -> List<Thing> {
+  claim every thing: Thing {
+    result.has(thing) == any hops: List<Hop> { leads(morning, from, hops, thing) }
+  }
+
+  Thing.all.filter(thing => find_chain(morning, from, thing, 0) is not none)
+}
+
 // A chain with the fewest hops by witnessed meetings alone, by breadth-first search.
 pub fn find_witnessed_chain(
   morning: Morning,

@@ -52,3 +52,9 @@ test "a witnessed chain needs a witness at each of its meetings" {
     Hop { beat: 3, from: :blue_bowl, onto: :tin_coin },
   ])
 }
+
+test "what's reachable is what a slow search reaches, and the thing itself" {
+  record = market.simulate(each(1..=3))
+  from = each(Thing.blue_bowl, Thing.plump_lime)
+  expect Set.of(reachable(record, from)) == Set.of(slow_distances(record, from).keys())
+}
