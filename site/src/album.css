@@ -3,8 +3,20 @@
   gap: 10px;
 }
 
-.album button {
+.books {
+  display: flex;
+  flex-wrap: wrap;
+  gap: 6px;
+}
+
+.books button {
+  flex: 1 1 auto;
+  flex-direction: column;
+  gap: 2px;
+  height: auto;
+  padding: 6px;
   background: var(--kraft);
+  font-size: 0.875rem;
 }
 
 .stamps {

@@ -3,6 +3,7 @@ import icons { Icon }
 import ./art/person { Portrait }
 import ./art/thing { Badge }
 import ./chart { Chart }
+import ./field_notes
 import ./leaflet { Leaflet }
 import ./play
 import ./postcards { Postcard }
@@ -19,15 +20,22 @@ pub view Album() {
       }
       for _ in play.themes_left { <span class="stamp">"?"</span> }
     </div>
-    <button
-      on.click={
-        play.pause()
-        @is_open = true
-      }
-    >
-      <Icon name={icons.book_open}/>
-      "Scrapbook ({@all.size})"
-    </button>
+    <div class="books">
+      <button
+        class="open-scrapbook"
+        on.click={
+          play.pause()
+          @is_open = true
+        }
+      >
+        <Icon name={icons.book_open}/>
+        "Scrapbook ({@all.size})"
+      </button>
+      <button class="open-notes" on.click={field_notes.open()}>
+        <Icon name={icons.notebook_pen}/>
+        "Field notes ({play.ridden.size} of {play.reachable.size})"
+      </button>
+    </div>
   </section>
   if @is_open {
     <Leaflet title="Scrapbook of journeys" is_wide={true} on.close={@is_open = false}>

@@ -73,5 +73,5 @@ test "a postcard outlasts a browser that's killed" {
   tab = open_market()
   trace_the_lime(tab)
   kill_and_reopen(tab)
-  expect shown(tab, ".album button") == "Scrapbook (1)"
+  expect shown(tab, ".open-scrapbook") == "Scrapbook (1)"
 }

@@ -4,6 +4,7 @@ import widgets/shortcuts
 import widgets/toasts
 import widgets/tooltips
 import ./dock { Dock }
+import ./field_notes { FieldNotes }
 import ./help { Help }
 import ./keys { Action }
 import ./market
@@ -33,6 +34,7 @@ fn perform(wanted: Action) {
     :run(direction) => play.toggle(direction)
     :hop => Window.focus_match(".hop", 0)
     :guide => play.set_guided(not play.is_guided)
+    :notes => field_notes.open()
     :help => show_help()
   }
 }
@@ -66,6 +68,7 @@ view Page() {
     <Stage ride={play.camera} is_gliding={play.glide.running} on.hop={play.hop(value)}/>
     <Dock/>
     <Notebook/>
+    <FieldNotes/>
     if @shows_help { <Help on.close={@shows_help = false}/> }
     <toasts.ToastList/>
     <tooltips.Tooltips popup_class="click-through"/>

@@ -130,10 +130,10 @@ test "an arrow key on the slider doesn't set the clock running" {
   expect shown(tab, ".clock") == "6:20"
 }
 
-test "the clock waits while the help or the scrapbook is open" {
+test "the clock waits while the help, the scrapbook or the notes are open" {
   tab = open_market()
   tab.click("Forward")
-  tab.click(each("How to play", "Scrapbook (0)"))
+  tab.click(each("How to play", "Scrapbook (0)", "Field notes (1 of 40)"))
   tab.press("right")
   wait(3s)
   tab.click("Close")

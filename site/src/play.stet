@@ -1,6 +1,7 @@
 // The page's state, and everything that changes it.
 import widgets/toasts
 import ./clock { Direction, Time }
+import ./notes { Notes }
 import ./postcards { Postcard }
 import ./shelf
 import ./things { Thing }
@@ -22,6 +23,10 @@ pub live heading = @trip.map(it => it.direction(@camera.time))
 pub live hint = if @is_guided and @found is none { @game.next_step() } else { none }
 pub live themes_left = @book.themes_left(@day)
 pub live outlook = @visit.outlook(@book)
+pub live reachable = @visit.reachable
+live ridden_before = @book.things_ridden(@day)
+pub live ridden = Thing.all.filter(thing => @visit.ridden.has(thing) or @ridden_before.has(thing))
+pub live field_notes = Notes { morning: @camera.morning, ridden: @ridden }
 
 task run_clock {
   run while @trip is not none

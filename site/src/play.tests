@@ -213,6 +213,6 @@ test "each postcard and each new morning is kept, however the visits end" {
       :kill => kill_and_reopen(tab)
     }
 
-    expect shown(tab, ".quest .eyebrow, .farewell .eyebrow, .album button") == kept
+    expect shown(tab, ".quest .eyebrow, .farewell .eyebrow, .open-scrapbook") == kept
   }
 }

@@ -190,7 +190,7 @@ test "whatever is done while the message shows, it goes with its quest, and the 
       :focus_it => tab.focus("Dismiss")
       :dismiss_it => tab.click(css(".toast button"))
       :open_the_scrapbook => {
-        tab.press_in(css(".album button"), "enter")
+        tab.press_in(css(".open-scrapbook"), "enter")
         tab.click("Close")
       }
       :run_the_clock => tab.click(css(".run:enabled"))

@@ -1,5 +1,6 @@
 // One tab's visit to one morning. The page keeps all of its game in a Visit, so that its handlers
 // are held to these claims.
+import ./chains
 import ./clock { Time }
 import ./game { Game, first_noodles }
 import ./market
@@ -13,6 +14,9 @@ pub type Visit {
   pub readonly game: Game,
   // The answer to the quest stays here once it's been reached, wherever the camera goes next.
   pub readonly found: Postcard?,
+  // What the camera has been on in this visit, and all that it could get to from the first bowl.
+  pub readonly ridden: List<Thing>,
+  pub readonly reachable: List<Thing>,
 }
   claim @game.ride.morning.value == market.simulate(@day)
   claim if @found is some(postcard) {
@@ -35,6 +39,12 @@ pub type Visit {
       postcard.thing == @game.ride.thing and @game.ride.is_with(postcard.answer)
     }
   }
+  // Whatever the camera is on counts as ridden from then on, and nothing else does.
+  claim @ridden.has(@game.ride.thing)
+  claim every method {
+    every thing: Thing { @ridden.has(thing) == ((old @ridden).has(thing) or thing == @game.ride.thing) }
+  }
+  claim every method { @reachable == old @reachable }
 
 // A postcard names everyone who held its thing, which gives away any other question about it. So a
 // quest is about such a thing only if all that it could be about have postcards that morning.
@@ -60,7 +70,17 @@ pub fn Visit.new(book: Scrapbook) -> Visit {
     }
   }
 
-  var visit = Visit { day: book.day, game: Game(first_noodles(book.day)), found: none }
+  claim every thing: Thing { result.ridden.has(thing) == (thing == result.game.ride.thing) }
+  claim result.reachable == chains.reachable(result.game.ride.morning.value, result.game.ride.thing)
+
+  ride = first_noodles(book.day)
+  var visit = Visit {
+    day: book.day,
+    game: Game(ride),
+    found: none,
+    ridden: [ride.thing],
+    reachable: chains.reachable(ride.morning.value, ride.thing),
+  }
   visit.next_quest(book)
   visit
 }
@@ -82,6 +102,7 @@ pub fn Visit.hop(edit self, onto: Thing) -> Postcard? {
   claim if old @found is none { result == @found } else { result is none and @found == old @found }
 
   @game.hop(onto)
+  if not @ridden.has(@game.ride.thing) { @ridden.push(@game.ride.thing) }
   look_for_answer(@game, @day, edit @found)
 }
 

@@ -113,3 +113,6 @@ pub fn kill_and_reopen(tab: BrowserTab) {
   for key in tab.stored_keys(:local) { tab.store(:local, key, none, is_heard: false) }
   tab.reload()
 }
+
+// Chooses a thing in the field notes, which have to be open.
+pub fn choose(tab: BrowserTab, thing: Thing) { tab.click(css(".entry [value={thing.name}]")) }

@@ -1,0 +1,118 @@
+// The field notes as they're shown: the things that she knows of, and a page about the chosen one.
+import icons { Icon }
+import ./art/thing { Badge }
+import ./clock { middle_of }
+import ./leaflet { Leaflet }
+import ./morning { Beat }
+import ./play
+import ./things { Kind, Thing }
+
+// The notes are open for as long as a thing is chosen in them.
+var chosen: Thing? = none
+
+pub fn open() {
+  play.pause()
+  @chosen = play.camera.thing
+}
+
+pub view FieldNotes() {
+  if @chosen is some(thing) {
+    <Leaflet title="Field notes" is_wide={true} on.close={@chosen = none}>
+      <Pages subject={thing}/>
+    </Leaflet>
+  }
+}
+
+table heading(kind: Kind) -> Str {
+  :bowl   => "Bowls"
+  :lime   => "Limes"
+  :chili  => "Chilies"
+  :basil  => "Basil"
+  :coin   => "Coins"
+  :rumor  => "Rumors"
+  :flower => "Lotuses"
+  :drink  => "Drinks"
+}
+
+view Pages(subject: Thing) {
+  live known = Thing.all.filter(thing => play.field_notes.standing(thing) != :unknown)
+
+  <div class="field-notes">
+    <div class="index" role="radiogroup" aria-label="Things">
+      for kind in Kind.all {
+        things = @known.filter(thing => thing.kind == kind)
+        if things.is_empty() { continue }
+        <section>
+          <h3 class="eyebrow">{heading(kind)}</h3>
+          <div class="entries">
+            for thing in things { <Entry thing={thing}/> }
+          </div>
+        </section>
+      }
+    </div>
+    <Details key={subject} thing={subject}/>
+  </div>
+}
+
+view Entry(thing: Thing) {
+  live standing = play.field_notes.standing(thing)
+  live is_in_clue = play.found is none
+    and play.game.quest is some(quest)
+    and (thing == quest.thing or thing == quest.clue.from)
+
+  <label class="entry {@standing.name}">
+    <input
+      type="radio"
+      name="thing"
+      value={thing.name}
+      checked={@chosen == thing}
+      autofocus={@chosen == thing}
+      data-allow-double-press=""
+      on.change={@chosen = thing}
+    />
+    <Badge thing={thing}/>
+    <span><span class="name">{thing.title}</span> " " <small>{@standing.name}</small></span>
+    if @is_in_clue {
+      <span class="flag"><Icon name={icons.flag}/> " clue"</span>
+    }
+  </label>
+}
+
+view Details(thing: Thing) {
+  <section class="note details" aria-label="About the {thing.title}">
+    <h3 class="subject"><Badge thing={thing}/> "The {thing.title}"</h3>
+    if thing == play.camera.thing {
+      <p class="distance">"You're on it."</p>
+    } else {
+      <Way to={thing}/>
+    }
+    <h4 class="eyebrow">"Noted meetings"</h4>
+    <ol class="meetings">
+      for beat in play.field_notes.meetings(thing) {
+        <Line beat={beat} things={play.field_notes.morning.met_by(beat, thing)}/>
+      }
+    </ol>
+  </section>
+}
+
+view Way(to: Thing) {
+  if play.field_notes.way(play.camera.thing, to) is some(hops) {
+    <div class="distance">
+      <strong>"{hops.size.with_noun("hop", "hops")} away"</strong>
+    </div>
+    <ol class="way">
+      for hop in hops key hop.onto { <Line beat={hop.beat} things={[hop.onto]}/> }
+    </ol>
+  } else {
+    <p class="distance">"Your notes hold no way there yet."</p>
+  }
+}
+
+view Line(beat: Beat, things: [Thing]) {
+  <li>
+    <time>{clock.label(middle_of(beat))}</time>
+    <ul>
+      for thing in things { <li><Badge thing={thing}/> {thing.title}</li> }
+    </ul>
+  </li>
+}
