@@ -20,8 +20,8 @@ claim never uses market.simulate except [Visit.new]
 claim never uses Visit.new except [play.visit, play.next_morning]
 claim never uses play.next_morning except [notebook.Farewell]
 
-// The page saves only by adding to the scrapbook, so no handler can replace it.
-claim never uses Storage.set except [shelf.add]
+// The page saves only by adding to the scrapbook or the logbook, so no handler can replace them.
+claim never uses Storage.set except [shelf.add, shelf.add_to_log]
 
 // A toast that's shown this way can't be taken back, so it could outlast what it's about.
 claim never uses toasts.show

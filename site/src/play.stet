@@ -24,7 +24,9 @@ pub live hint = if @is_guided and @found is none { @game.next_step() } else { no
 pub live themes_left = @book.themes_left(@day)
 pub live outlook = @visit.outlook(@book)
 pub live reachable = @visit.reachable
-live ridden_before = @book.things_ridden(@day)
+
+// In an older scrapbook, the postcards' journeys are all that tells what was ridden.
+live ridden_before = @book.things_ridden(@day) + Thing.all.filter(thing => shelf.log.has_ridden(@day, thing))
 pub live ridden = Thing.all.filter(thing => @visit.ridden.has(thing) or @ridden_before.has(thing))
 pub live field_notes = Notes { morning: @camera.morning, ridden: @ridden }
 
@@ -94,7 +96,13 @@ pub fn hop(onto: Thing) {
   if not @camera.is_meeting(onto) { return }
   pause()
   if @visit.hop(onto) is some(postcard) { celebrate(postcard) }
+  keep_notes()
   glide()
+}
+
+fn keep_notes() {
+  if @ridden.all(thing => shelf.log.has_ridden(@day, thing)) { return }
+  shelf.add_to_log(@day, @ridden, @reachable)
 }
 
 // While this runs, the picture slides over to the new thing, where otherwise it would cut.

@@ -1,4 +1,4 @@
-// The scrapbook, which is all that the page saves.
+// The scrapbook, which the page saves.
 import json { Json }
 import ./postcards { Postcard }
 import ./quests { Theme }

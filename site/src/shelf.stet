@@ -1,6 +1,9 @@
-// Where the scrapbook is kept between visits. Other files can read it and add to it, and no more.
+// Where the scrapbook and the logbook are kept between visits. Other files can read them and add to
+// them, and no more.
 import storage
+import ./logbook { Logbook }
 import ./scrapbook { Scrapbook }
+import ./things { Thing }
 
 // A browser that's killed can lose a minute of `saved`, but not of `spare`. Every build of the page
 // reads `saved`, so that's kept up too.
@@ -19,4 +22,13 @@ fn joined(take one: Scrapbook, other: Scrapbook) -> Scrapbook {
 pub fn add(newer: Scrapbook) {
   @saved.change(it => it.take_in(newer))
   @spare.change(it => it.take_in(newer))
+}
+
+// This outlasts a killed browser, as `spare` does.
+live saved_log = storage.slot("field notes", Logbook(), area: :unsent)
+
+pub live log = @saved_log.value
+
+pub fn add_to_log(day: Int, ridden: [Thing], reachable: [Thing]) {
+  @saved_log.change(it => it.add(day, ridden, reachable))
 }
