@@ -292,6 +292,7 @@ pub proof fn lead_in(morning: Morning, first: Hop, hops: [Hop], to: Thing) {
 pub proof fn starts_with_a_meeting(morning: Morning, from: Thing, hops: [Hop], to: Thing) {
   require hops.size > 0 and leads(morning, from, hops, to)
   claim morning.meet(hops[0].beat, from, hops[0].onto)
+  claim leads(morning, hops[0].onto, hops[1..], to)
 
   if hops.size > 1 {
     starts_with_a_meeting(morning, from, hops[..hops.size - 1], hops[hops.size - 1].from)

@@ -4,7 +4,7 @@ import ./cast { Person }
 import ./game { first_noodles }
 import ./player { book_after }
 import ./things { Thing }
-import ./visitor { go_to, open_in_window, press_middle, shown, travel_to }
+import ./visitor { ask_for_a_lead, go_to, hop_at, open_in_window, press_middle, shown, travel_to }
 
 with test_tabs
 
@@ -121,5 +121,35 @@ test "the picture shows all of the largest meetings, in the nearest lane and the
     expect_ready_to_play(tab, width, height)
     expect_in_sight(tab, ".target", width, height)
     expect not tab.bounding_box(css(".speech")).overlaps(tab.bounding_box(css(".clock")))
+  }
+}
+
+fn open_on_a_long_lead(width: Int, height: Int) -> BrowserTab {
+  tab = open_in_window(book_after(1, 0), width, height)
+  hop_at(tab, "6:19", "rosy coin")
+  hop_at(tab, "6:09", "iced tea")
+  ask_for_a_lead(tab, :silver_coin)
+  tab
+}
+
+test "at each step of a lead, a sideways phone shows the lead and all that's needed" {
+  set_time_limit(240s)
+  tab = open_on_a_long_lead(667, 375)
+  for _ in 0..5 {
+    expect_ready_to_play(tab, 667, 375)
+    expect_in_sight(tab, ".lead", 667, 375)
+    press_middle(tab, css(".hinted"))
+  }
+
+  expect shown(tab, ".riding h2, .lead") == "Riding the silver coin"
+}
+
+test "an upright phone scrolls back from the notes' button, to the lead and its lit button" {
+  set_time_limit(240s)
+  height = each(700, 568)
+  tab = open_on_a_long_lead(320, height)
+  for _ in 0..2 {
+    expect_in_sight(tab, ".lead, .hinted", 320, height)
+    press_middle(tab, css(".hinted"))
   }
 }

@@ -15,6 +15,11 @@ pub fn open() {
   @chosen = play.camera.thing
 }
 
+fn close_and_lead_to(thing: Thing) {
+  @chosen = none
+  play.lead_to(thing)
+}
+
 pub view FieldNotes() {
   if @chosen is some(thing) {
     <Leaflet title="Field notes" is_wide={true} on.close={@chosen = none}>
@@ -99,6 +104,7 @@ view Way(to: Thing) {
   if play.field_notes.way(play.camera.thing, to) is some(hops) {
     <div class="distance">
       <strong>"{hops.size.with_noun("hop", "hops")} away"</strong>
+      <button class="primary" on.click={close_and_lead_to(to)}>"Lead me there"</button>
     </div>
     <ol class="way">
       for hop in hops key hop.onto { <Line beat={hop.beat} things={[hop.onto]}/> }

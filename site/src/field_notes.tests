@@ -17,10 +17,11 @@ test "the notes begin with the first bowl, and all that it meets" {
   expect tab.count(css(".entry .thing-badge")) == 8
   expect shown(tab, ".entry:has(.flag) .name") == "red bowl | plump lime"
   expect shown(tab, ".meetings time") == "6:07 | 6:19 | 6:37 | 6:47 | 7:03"
-  expect shown(tab, ".distance") == "You're on it."
+  expect shown(tab, ".distance") == "You're on it." and not tab.is_visible("Lead me there")
 
   choose(tab, :plump_lime)
   expect shown(tab, ".meetings > li") == "6:19 red bowl rosy coin"
+    and tab.is_visible("Lead me there")
 }
 
 test "whatever is chosen, the notes name no person and no unknown thing" {

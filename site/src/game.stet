@@ -86,7 +86,7 @@ fn way_to(ride: Ride, thing: Thing) -> List<Hop> {
     else panic("find_chain is proved to find a chain whenever there is one")
 }
 
-// What to do next for the quest.
+// What to do next for the quest, or for a lead.
 pub type Step = go_to(Hop) | hop(Thing) | run(Direction)
 
 pub fn Game.next_step(self) -> Step? {
@@ -102,5 +102,10 @@ pub fn Game.next_step(self) -> Step? {
   quest = try @quest
   next = @way.first() else return Step.run(quest.theme.direction)
   proof chains.starts_with_a_meeting(@ride.morning.value, @ride.thing, @way, quest.thing)
-  if @ride.is_meeting(next.onto) { Step.hop(next.onto) } else { Step.go_to(next) }
+  step_toward(@ride, next)
+}
+
+// Any meeting of the two things will do for the hop.
+pub fn step_toward(ride: Ride, next: Hop) -> Step {
+  if ride.is_meeting(next.onto) { Step.hop(next.onto) } else { Step.go_to(next) }
 }

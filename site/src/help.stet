@@ -15,6 +15,9 @@ pub view Help(on.close) {
     <Tip thing={:hat_rumor} title="Find out.">
       "Each quest asks where a thing came from, or where it ends up. Hop your way onto it and ride it there, and the journey goes in your scrapbook."
     </Tip>
+    <Tip thing={:gold_coin} title="Look it up.">
+      "Your field notes have every meeting of each thing that you've ridden this morning. Choose a thing in them, and “Lead me there” lights the way."
+    </Tip>
     <shortcuts.Sheet commands={keys.commands}/>
   </Leaflet>
 }

@@ -5,6 +5,33 @@
   gap: 14px;
   padding: 8px 16px 16px;
   overflow-y: auto;
+  outline: none;
+}
+
+.lead {
+  display: grid;
+  grid-template-columns: 1fr auto;
+  align-items: center;
+  gap: 6px;
+  border-top: 5px solid var(--canal);
+  outline: none;
+  /* This leaves room for a later step that takes two lines. */
+  scroll-margin: 8px 0 32px;
+}
+
+.lead h2 {
+  margin: 0;
+  font-size: 1.1em;
+  line-height: 1.15;
+}
+
+.next-step {
+  grid-column: 1 / -1;
+  margin: 0;
+  padding: 0.4em 10px;
+  border-radius: 6px;
+  background: #ffe9a0;
+  font-weight: 600;
 }
 
 .farewell {

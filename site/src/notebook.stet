@@ -4,13 +4,26 @@ import ./chart { Chart }
 import ./journeys
 import ./play
 import ./quest_note { QuestNote }
+import ./quest_words
 
 pub view Notebook() {
-  <aside class="notebook" id="notebook">
+  <aside class="notebook" id="notebook" tabindex="-1">
+    <Lead/>
     if play.game.quest is some(quest) { <QuestNote quest={quest}/> } else { <Farewell/> }
     <Journey/>
     <Album/>
   </aside>
+}
+
+view Lead() {
+  goal = play.goal else return
+  way = play.lead_way else return
+
+  <section class="note lead" id="lead" aria-live="polite" tabindex="-1">
+    <h2>"Leading to the {goal.title}: {way.size.with_noun("hop", "hops")}"</h2>
+    <button class="small" on.click={play.stop_leading()}>"Stop"</button>
+    if play.hint is some(step) { <p class="next-step">{quest_words.hint(step)}</p> }
+  </section>
 }
 
 view Farewell() {

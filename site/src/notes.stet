@@ -55,3 +55,32 @@ pub fn Notes.way(self, from: Thing, to: Thing) -> List<Hop>? {
 
   find_witnessed_chain(@morning.value, @ridden, from, to, 0)
 }
+
+spec fn Notes.is_within(self, grown: Notes) -> Bool {
+  identical(@morning, grown.morning) and every thing in @ridden { grown.ridden.has(thing) }
+}
+
+// The notes never shrink as more is ridden.
+pub proof fn keeps_every_meeting(notes: Notes, grown: Notes, beat: Beat, one: Thing, other: Thing) {
+  require notes.is_within(grown) and notes.has_meeting(beat, one, other)
+  claim grown.has_meeting(beat, one, other)
+}
+
+// Following a lead arrives. Its first hop can be made, and leaves a way that's a hop shorter,
+// however the notes have grown. So the way that's worked out afresh is no longer than that.
+pub proof fn comes_nearer(notes: Notes, grown: Notes, from: Thing, way: [Hop], to: Thing) {
+  require notes.is_within(grown) and notes.is_way(from, way, to) and from != to
+  claim way.size > 0 and notes.morning.meet(way[0].beat, from, way[0].onto)
+  claim grown.is_way(way[0].onto, way[1..], to)
+
+  chains.starts_with_a_meeting(notes.morning.value, from, way, to)
+}
+
+// No stray hop loses a lead, since the hop back is in the notes.
+pub proof fn outlasts_a_stray(notes: Notes, grown: Notes, back: Hop, way: [Hop], to: Thing) {
+  require notes.is_within(grown) and notes.is_way(back.onto, way, to)
+  require grown.ridden.has(back.from) and notes.morning.meet(back.beat, back.onto, back.from)
+  claim grown.is_way(back.from, [back] + way, to)
+
+  chains.lead_in(notes.morning.value, back, way, to)
+}

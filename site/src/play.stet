@@ -1,6 +1,7 @@
 // The page's state, and everything that changes it.
 import widgets/toasts
 import ./clock { Direction, Time }
+import ./game { Step, step_toward }
 import ./notes { Notes }
 import ./postcards { Postcard }
 import ./shelf
@@ -20,15 +21,29 @@ pub live game = @visit.game
 pub live found = @visit.found
 pub live camera = @game.ride
 pub live heading = @trip.map(it => it.direction(@camera.time))
-pub live hint = if @is_guided and @found is none { @game.next_step() } else { none }
+pub live quest_step = if @is_guided and @found is none { @game.next_step() } else { none }
 pub live themes_left = @book.themes_left(@day)
 pub live outlook = @visit.outlook(@book)
 pub live reachable = @visit.reachable
 
 // In an older scrapbook, the postcards' journeys are all that tells what was ridden.
-live ridden_before = @book.things_ridden(@day) + Thing.all.filter(thing => shelf.log.has_ridden(@day, thing))
+live ridden_before =
+  @book.things_ridden(@day) + Thing.all.filter(thing => shelf.log.has_ridden(@day, thing))
+
 pub live ridden = Thing.all.filter(thing => @visit.ridden.has(thing) or @ridden_before.has(thing))
 pub live field_notes = Notes { morning: @camera.morning, ridden: @ridden }
+
+// The way reads only these and the notes, so that it isn't searched for again in every frame.
+live riding = @camera.thing
+pub live goal = @visit.goal
+pub live lead_way = if @goal is some(thing) { @field_notes.way(@riding, thing) } else { none }
+
+// The button to light. There's never a lead while the quest's way is being shown.
+pub live hint: Step? = if @lead_way is some([next, ..]) {
+  step_toward(@camera, next)
+} else {
+  @quest_step
+}
 
 task run_clock {
   run while @trip is not none
@@ -112,7 +127,25 @@ pub action glide() {
   await sleep(350ms)
 }
 
-pub fn set_guided(wanted: Bool) { @is_guided = wanted }
+pub fn set_guided(wanted: Bool) {
+  @is_guided = wanted
+  if wanted { stop_leading() }
+}
+
+pub fn lead_to(thing: Thing) {
+  @is_guided = false
+  @visit.lead_to(thing)
+
+  // Otherwise the focus would go back to the notes' button, which may be far from the lit one.
+  Window.focus("lead")
+  scroll_to_the_note()
+
+  // An upright phone shows the lead, and as much as it can of the controls and picture above it.
+  Window.scroll("html", 0, 0)
+  Window.scroll_into_view("lead")
+}
+
+pub fn stop_leading() { @visit.lead_to(none) }
 
 pub fn next_quest() {
   @visit.next_quest(@book)

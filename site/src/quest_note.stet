@@ -52,7 +52,7 @@ view Clue(quest: Quest) {
       "Show the way"
     </label>
   </div>
-  if play.hint is some(step) { <p class="hint">{quest_words.hint(step)}</p> }
+  if play.quest_step is some(step) { <p class="hint">{quest_words.hint(step)}</p> }
 }
 
 pub view Answer(postcard: Postcard) {

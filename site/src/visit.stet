@@ -17,6 +17,8 @@ pub type Visit {
   // What the camera has been on in this visit, and all that it could get to from the first bowl.
   pub readonly ridden: List<Thing>,
   pub readonly reachable: List<Thing>,
+  // The thing that she's being led to.
+  pub readonly goal: Thing? = none,
 }
   claim @game.ride.morning.value == market.simulate(@day)
   claim if @found is some(postcard) {
@@ -42,9 +44,13 @@ pub type Visit {
   // Whatever the camera is on counts as ridden from then on, and nothing else does.
   claim @ridden.has(@game.ride.thing)
   claim every method {
-    every thing: Thing { @ridden.has(thing) == ((old @ridden).has(thing) or thing == @game.ride.thing) }
+    every thing: Thing {
+      @ridden.has(thing) == ((old @ridden).has(thing) or thing == @game.ride.thing)
+    }
   }
   claim every method { @reachable == old @reachable }
+  // A lead ends on arrival.
+  claim @goal != @game.ride.thing
 
 // A postcard names everyone who held its thing, which gives away any other question about it. So a
 // quest is about such a thing only if all that it could be about have postcards that morning.
@@ -61,7 +67,7 @@ spec fn has_postcard(book: Scrapbook, day: Int, thing: Thing) -> Bool {
 
 // Opens the scrapbook's latest morning, as both a reload and "Begin the next morning" do.
 pub fn Visit.new(book: Scrapbook) -> Visit {
-  claim result.day == book.day and result.found is none
+  claim result.day == book.day and result.found is none and result.goal is none
   claim if result.game.quest is some(quest) { not book.has(book.day, quest.theme) }
   claim repeats_only_if_it_must(result.game, book, book.day)
   claim if result.game.quest is none {
@@ -70,7 +76,10 @@ pub fn Visit.new(book: Scrapbook) -> Visit {
     }
   }
 
-  claim every thing: Thing { result.ridden.has(thing) == (thing == result.game.ride.thing) }
+  claim every thing: Thing {
+    result.ridden.has(thing) == (thing == result.game.ride.thing)
+  }
+
   claim result.reachable == chains.reachable(result.game.ride.morning.value, result.game.ride.thing)
 
   ride = first_noodles(book.day)
@@ -81,6 +90,7 @@ pub fn Visit.new(book: Scrapbook) -> Visit {
     ridden: [ride.thing],
     reachable: chains.reachable(ride.morning.value, ride.thing),
   }
+
   visit.next_quest(book)
   visit
 }
@@ -90,6 +100,7 @@ pub fn Visit.seek(edit self, time: Time) -> Postcard? {
   claim @game.ride.time == time and @game.ride.thing == old @game.ride.thing
   claim @game.quest == old @game.quest
   claim if old @found is none { result == @found } else { result is none and @found == old @found }
+  claim @goal == old @goal and @ridden == old @ridden
 
   @game.seek(time)
   look_for_answer(@game, @day, edit @found)
@@ -100,9 +111,11 @@ pub fn Visit.hop(edit self, onto: Thing) -> Postcard? {
   claim if old @game.ride.is_meeting(onto) { @game.ride.thing == onto }
   claim @game.quest == old @game.quest
   claim if old @found is none { result == @found } else { result is none and @found == old @found }
+  claim if old @goal != @game.ride.thing { @goal == old @goal } else { @goal is none }
 
   @game.hop(onto)
   if not @ridden.has(@game.ride.thing) { @ridden.push(@game.ride.thing) }
+  if @goal == @game.ride.thing { @goal = none }
   look_for_answer(@game, @day, edit @found)
 }
 
@@ -112,9 +125,18 @@ fn look_for_answer(game: Game, day: Int, edit found: Postcard?) -> Postcard? {
   found
 }
 
+// Starts a lead in place of any other, or with none, stops it.
+pub fn Visit.lead_to(edit self, goal: Thing?) {
+  claim @goal == goal or goal == @game.ride.thing
+  claim identical(self, Visit { ..old self, goal: @goal })
+
+  @goal = if goal == @game.ride.thing { none } else { goal }
+}
+
 pub fn Visit.next_quest(edit self, book: Scrapbook) {
   claim @game.ride.thing == old @game.ride.thing and @game.ride.time == old @game.ride.time
   claim @found is none
+  claim if @game.quest is none { @goal == old @goal } else { @goal is none }
   claim if @game.quest is some(quest) { not book.has(@day, quest.theme) }
   claim repeats_only_if_it_must(@game, book, @day)
   claim if @game.quest is none {
@@ -125,6 +147,7 @@ pub fn Visit.next_quest(edit self, book: Scrapbook) {
 
   @game.set_quest(book.themes_left(@day), book.things_traced(@day), book.things_ridden(@day))
   @found = none
+  if @game.quest is not none { @goal = none }
 }
 
 // What's left of the morning, from where the camera is now. A quest is never about the camera's own

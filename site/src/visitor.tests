@@ -116,3 +116,9 @@ pub fn kill_and_reopen(tab: BrowserTab) {
 
 // Chooses a thing in the field notes, which have to be open.
 pub fn choose(tab: BrowserTab, thing: Thing) { tab.click(css(".entry [value={thing.name}]")) }
+
+pub fn ask_for_a_lead(tab: BrowserTab, thing: Thing) {
+  tab.click(css(".open-notes"))
+  choose(tab, thing)
+  tab.click("Lead me there")
+}

@@ -66,40 +66,44 @@ view Coin(coin: Thing) {
   <g transform="translate(0 1)">
     <path d={outline(coin)}/>
     <path d={outline(coin)} transform="scale(0.78)" fill="none" stroke="#fff" opacity="0.6"/>
-    <path d={emblem(coin)} fill={if coin == :sooty_coin { "#fff8e8" } else { "#3b2417" }} stroke="none"/>
+    <path
+      d={emblem(coin)}
+      fill={if coin == :sooty_coin { "#fff8e8" } else { "#3b2417" }}
+      stroke="none"
+    />
   </g>
 }
 
 table outline(coin: Thing) -> Str? {
-  :gold_coin => "M0-14 4-9 10-10 9-4 14 0 9 4 10 10 4 9 0 14-4 9-10 10-9 4-14 0-9-4-10-10-4-9Z"
-  :silver_coin => "M-12 0A12 12 0 0 1 12 0A12 12 0 0 1-12 0Z"
-  :copper_coin => "M-13 0-7-11H7L13 0 7 11H-7Z"
-  :brass_coin => "M0-14Q9-9 14 0Q9 9 0 14Q-9 9-14 0Q-9-9 0-14Z"
-  :bronze_coin => "M0-13 13-4 8 11H-8L-13-4Z"
-  :tin_coin => "M-9-11H9L11-9V9L9 11H-9L-11 9V-9Z"
-  :mossy_coin => "M-6-6A6 7 0 1 1 6-6A7 6 0 1 1 6 6A6 7 0 1 1-6 6A7 6 0 1 1-6-6Z"
-  :sooty_coin => "M0-14Q10-4 14 10Q0 14-14 10Q-10-4 0-14Z"
-  :rusty_coin => "M1-12 3-7 7-7 7-3 12-1A12 12 0 1 1 1-12Z"
-  :rosy_coin => "M0-8C11-20 23 2 0 13C-23 2-11-20 0-8Z"
+  :gold_coin    => "M0-14 4-9 10-10 9-4 14 0 9 4 10 10 4 9 0 14-4 9-10 10-9 4-14 0-9-4-10-10-4-9Z"
+  :silver_coin  => "M-12 0A12 12 0 0 1 12 0A12 12 0 0 1-12 0Z"
+  :copper_coin  => "M-13 0-7-11H7L13 0 7 11H-7Z"
+  :brass_coin   => "M0-14Q9-9 14 0Q9 9 0 14Q-9 9-14 0Q-9-9 0-14Z"
+  :bronze_coin  => "M0-13 13-4 8 11H-8L-13-4Z"
+  :tin_coin     => "M-9-11H9L11-9V9L9 11H-9L-11 9V-9Z"
+  :mossy_coin   => "M-6-6A6 7 0 1 1 6-6A7 6 0 1 1 6 6A6 7 0 1 1-6 6A7 6 0 1 1-6-6Z"
+  :sooty_coin   => "M0-14Q10-4 14 10Q0 14-14 10Q-10-4 0-14Z"
+  :rusty_coin   => "M1-12 3-7 7-7 7-3 12-1A12 12 0 1 1 1-12Z"
+  :rosy_coin    => "M0-8C11-20 23 2 0 13C-23 2-11-20 0-8Z"
   :foreign_coin => "M-8-6A8 8 0 0 1 8-6V6A8 8 0 0 1-8 6Z"
-  :lucky_coin => "M-5-12H5L12-5V5L5 12H-5L-12 5V-5Z"
-  else => none
+  :lucky_coin   => "M-5-12H5L12-5V5L5 12H-5L-12 5V-5Z"
+  else          => none
 }
 
 table emblem(coin: Thing) -> Str? {
-  :gold_coin => "M-4 0A4 4 0 0 1 4 0A4 4 0 0 1-4 0Z"
-  :silver_coin => "M2-7A7 7 0 1 0 6 4A6 6 0 0 1 2-7Z"
-  :copper_coin => "M-6-4H6V-1H-6ZM-6 1H6V4H-6Z"
-  :brass_coin => "M0-6 4 0 0 6-4 0Z"
-  :bronze_coin => "M-6-3H6L0 7Z"
-  :tin_coin => "M-2-7H2V-2H7V2H2V7H-2V2H-7V-2H-2Z"
-  :mossy_coin => "M-5 5Q-6-6 5-5Q6 6-5 5Z"
-  :sooty_coin => "M0-6Q10 7 0 8Q-10 7 0-6Z"
-  :rusty_coin => "M-1-8-7 2H-2L-2 9 5-1H-1Z"
-  :rosy_coin => "M0-2C5-8 10 1 0 6C-10 1-5-8 0-2Z"
+  :gold_coin    => "M-4 0A4 4 0 0 1 4 0A4 4 0 0 1-4 0Z"
+  :silver_coin  => "M2-7A7 7 0 1 0 6 4A6 6 0 0 1 2-7Z"
+  :copper_coin  => "M-6-4H6V-1H-6ZM-6 1H6V4H-6Z"
+  :brass_coin   => "M0-6 4 0 0 6-4 0Z"
+  :bronze_coin  => "M-6-3H6L0 7Z"
+  :tin_coin     => "M-2-7H2V-2H7V2H2V7H-2V2H-7V-2H-2Z"
+  :mossy_coin   => "M-5 5Q-6-6 5-5Q6 6-5 5Z"
+  :sooty_coin   => "M0-6Q10 7 0 8Q-10 7 0-6Z"
+  :rusty_coin   => "M-1-8-7 2H-2L-2 9 5-1H-1Z"
+  :rosy_coin    => "M0-2C5-8 10 1 0 6C-10 1-5-8 0-2Z"
   :foreign_coin => "M-2-9H2V9H-2Z"
-  :lucky_coin => "M0-8 5 7-8-2H8L-5 7Z"
-  else => none
+  :lucky_coin   => "M0-8 5 7-8-2H8L-5 7Z"
+  else          => none
 }
 
 view Rumor() {
