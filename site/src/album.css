@@ -40,6 +40,38 @@
   background: #a9dacb;
 }
 
+.seals {
+  display: flex;
+  flex-wrap: wrap;
+  gap: 12px;
+  padding: 0;
+}
+
+.seal {
+  display: grid;
+  place-content: center;
+  justify-items: center;
+  gap: 3px;
+  width: 124px;
+  height: 124px;
+  margin: 0;
+  padding: 14px;
+  border-radius: 50%;
+  outline: 2px dashed var(--gold);
+  outline-offset: -7px;
+  background: var(--chili);
+  color: var(--paper);
+  font-size: 0.8rem;
+  line-height: 1.05;
+  text-align: center;
+  rotate: -6deg;
+}
+
+.seal strong {
+  font-family: var(--font-heading);
+  font-size: 1.05rem;
+}
+
 .postcards {
   display: grid;
   grid-template-columns: repeat(auto-fill, minmax(min(290px, 100%), 1fr));

@@ -39,7 +39,11 @@ pub view Album() {
   </section>
   if @is_open {
     <Leaflet title="Scrapbook of journeys" is_wide={true} on.close={@is_open = false}>
-      if @all.is_empty() {
+      if not play.seals.is_empty() {
+        <ul class="seals">
+          for day in play.seals { <Seal day={day}/> }
+        </ul>
+      } else if @all.is_empty() {
         <p>"There's nothing here yet. Answer a quest, and its journey is pasted in."</p>
       }
       <div class="postcards">
@@ -47,6 +51,14 @@ pub view Album() {
       </div>
     </Leaflet>
   }
+}
+
+view Seal(day: Int) {
+  <li class="seal">
+    <Icon name={icons.award}/>
+    <strong>"Rode everything"</strong>
+    <span>"Morning {day}"</span>
+  </li>
 }
 
 view Pasted(postcard: Postcard) {

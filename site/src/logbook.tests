@@ -1,10 +1,18 @@
-import test_tabs { BrowserTab, css }
+import test_tabs { BrowserTab, css, wait }
 import ./player { book_after }
 import ./visitor { go_to, hop_at, kill_and_reopen, open_with, open_without_motion, shown }
 
 with test_tabs
 
 fn count(tab: BrowserTab) -> Text { shown(tab, ".open-notes") }
+
+fn seals_in(tab: BrowserTab) -> Text {
+  tab.press_in(css(".open-scrapbook"), "enter")
+  wait(1s)
+  seals = shown(tab, ".seal")
+  tab.press("escape")
+  seals
+}
 
 test "two tabs' notes add up, and outlast a reload and a killed browser" {
   set_time_limit(120s)
@@ -59,6 +67,7 @@ test "in an older scrapbook, the postcards' journeys count as ridden" {
   visitor.choose(tab, :gold_coin)
   expect shown(tab, ".way > li") == "7:03 gold coin"
   tab.click("Close")
+  expect seals_in(tab) == ""
 
   hop_at(tab, "7:03", "gold coin")
   expect count(tab) == "Field notes (14 of 40)"
@@ -79,4 +88,52 @@ test "a thing that's ridden between quests makes no difference to the next one" 
 
   tab.click("Next quest")
   expect shown(tab, ".clue").starts_with("The sooty coin meets the plump lime at 6:03.")
+}
+
+// Follows a lead to the first thing that's only been seen.
+fn ride_something_new(tab: BrowserTab) {
+  tab.press("n")
+  expect not tab.has_text(css("dialog"), "plump lime")
+  name = copy tab.texts(css(".entry.seen .name"))[0]
+  tab.click(css(".entry", showing: name))
+  var hops: Int = tab.count(css(".way > li"))
+  tab.click("Lead me there")
+  while tab.count(css(".lead")) == 1 {
+    hops -= tab.count(css(".hop.hinted"))
+    expect hops >= 0
+    tab.press_in(css(".hinted"), "enter")
+  }
+
+  expect shown(tab, ".riding h2") == "Riding the {name}"
+}
+
+test "following leads to all that's reachable earns a seal, for good" {
+  set_time_limit(600s)
+  tab = open_with(book_after(2, 0))
+  tab.set_reduced_motion(true)
+  while count(tab) != "Field notes (38 of 39)" { ride_something_new(tab) }
+  expect seals_in(tab) == ""
+  ride_something_new(tab)
+  expect count(tab) == "Field notes (39 of 39)" and seals_in(tab) == "Rode everything Morning 2"
+  tab.reload()
+  expect seals_in(tab) == "Rode everything Morning 2"
+  while tab.count(css(".quest")) == 1 {
+    visitor.follow_the_hints(tab)
+    tab.press_in(css(".quest button"), "enter")
+  }
+
+  tab.click("Begin the next morning")
+  expect tab.has_text(css(".quest"), "Morning 3") and seals_in(tab) == "Rode everything Morning 2"
+}
+
+test "two tabs earn a seal between them, though neither knows it, and there's no postcard" {
+  set_time_limit(120s)
+  tab = open_without_motion()
+  var elsewhere = Logbook()
+  elsewhere.add(1, Thing.all.filter(thing => thing != :rosy_coin), Thing.all)
+  tab.store(:unsent, "field notes", json.encode(elsewhere), is_heard: false)
+  tab.click("Hop onto the rosy coin")
+  kill_and_reopen(tab)
+  tab.click("Scrapbook (0)")
+  expect shown(tab, "dialog :is(.seal, p)") == "Rode everything Morning 1"
 }

@@ -32,6 +32,7 @@ live ridden_before =
 
 pub live ridden = Thing.all.filter(thing => @visit.ridden.has(thing) or @ridden_before.has(thing))
 pub live field_notes = Notes { morning: @camera.morning, ridden: @ridden }
+pub live seals = shelf.log.seals()
 
 // The way reads only these and the notes, so that it isn't searched for again in every frame.
 live riding = @camera.thing
