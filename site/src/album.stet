@@ -25,6 +25,7 @@ pub view Album() {
         class="open-scrapbook"
         on.click={
           play.pause()
+          play.log_older_journeys()
           @is_open = true
         }
       >

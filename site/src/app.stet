@@ -5,6 +5,7 @@ import widgets/toasts
 import widgets/tooltips
 import ./dock { Dock }
 import ./field_notes { FieldNotes }
+import ./game
 import ./help { Help }
 import ./keys { Action }
 import ./market
@@ -16,7 +17,7 @@ import ./visit { Visit }
 
 // A morning is opened only as the page loads, or by "Begin the next morning". Every other handler
 // has to go through Visit's methods, which keep the morning and move the camera only at a meeting.
-claim never uses market.simulate except [Visit.new]
+claim never uses market.simulate except [Visit.new, game.reachable_on]
 claim never uses Visit.new except [play.visit, play.next_morning]
 claim never uses play.next_morning except [notebook.Farewell]
 

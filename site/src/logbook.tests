@@ -1,5 +1,8 @@
 import test_tabs { BrowserTab, css, wait }
+import ./journeys { Strand }
 import ./player { book_after }
+import ./postcards { Postcard }
+import ./scrapbook { Scrapbook }
 import ./visitor { go_to, hop_at, kill_and_reopen, open_with, open_without_motion, shown }
 
 with test_tabs
@@ -136,4 +139,22 @@ test "two tabs earn a seal between them, though neither knows it, and there's no
   kill_and_reopen(tab)
   tab.click("Scrapbook (0)")
   expect shown(tab, "dialog :is(.seal, p)") == "Rode everything Morning 1"
+}
+
+// The plump lime can be reached on morning 1, but not on morning 2.
+test "an older scrapbook gets a seal for a past morning whose journeys rode everything" {
+  set_time_limit(120s)
+  var older = Scrapbook()
+  for day in 1..=2 {
+    postcard = copy book_after(day, 1).postcards[0]
+    ridden = Thing.all.filter(thing => thing != :plump_lime)
+    older.paste(Postcard {
+      ..postcard,
+      strands: ridden.map(thing => Strand { ..postcard.strands[0], thing }),
+    })
+
+    older.turn_past(day)
+  }
+
+  expect seals_in(open_with(older)) == "Rode everything Morning 2"
 }

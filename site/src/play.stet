@@ -1,7 +1,7 @@
 // The page's state, and everything that changes it.
 import widgets/toasts
 import ./clock { Direction, Time }
-import ./game { Step, step_toward }
+import ./game { Step, reachable_on, step_toward }
 import ./notes { Notes }
 import ./postcards { Postcard }
 import ./shelf
@@ -119,6 +119,19 @@ pub fn hop(onto: Thing) {
 fn keep_notes() {
   if @ridden.all(thing => shelf.log.has_ridden(@day, thing)) { return }
   shelf.add_to_log(@day, @ridden, @reachable)
+}
+
+// The journeys in an older scrapbook may have earned seals by themselves. Finding out takes a
+// simulation of each morning, so it's done once, and the page is free between mornings.
+pub action log_older_journeys() {
+  skip if running
+
+  for earlier in Set.of(@book.postcards.map(postcard => postcard.day)) {
+    things = @book.things_ridden(earlier)
+    if things.all(thing => shelf.log.has_ridden(earlier, thing)) { continue }
+    await sleep(50ms)
+    shelf.add_to_log(earlier, things, reachable_on(earlier))
+  }
 }
 
 // While this runs, the picture slides over to the new thing, where otherwise it would cut.
