@@ -145,7 +145,9 @@ pub fn Visit.next_quest(edit self, book: Scrapbook) {
     }
   }
 
-  @game.set_quest(book.themes_left(@day), book.things_traced(@day), book.things_ridden(@day))
+  traced = book.things_traced(@day)
+  prove every thing: Thing { traced.has(thing) == has_postcard(book, @day, thing) }
+  @game.set_quest(book.themes_left(@day), traced, book.things_ridden(@day))
   @found = none
   if @game.quest is not none { @goal = none }
 }
