@@ -60,6 +60,7 @@ fn nearest_meeting(
 // A chain with the fewest hops.
 pub fn find_chain(morning: Morning, from: Thing, to: Thing, near: Beat) -> List<Hop>? {
   claim if result is some(hops) { leads(morning, from, hops, to) }
+  claim if result is some(hops) { hops.is_empty() == (from == to) }
   claim if result is none {
     every hops: List<Hop> { not leads(morning, from, hops, to) }
   }
@@ -70,6 +71,7 @@ pub fn find_chain(morning: Morning, from: Thing, to: Thing, near: Beat) -> List<
     is_its_own_witness(morning, from, hops, to)
   }
 
+  prove from != to or leads_in_sight(morning, Thing.all, from, List<Hop>(), to)
   find_witnessed_chain(morning, Thing.all, from, to, near)
 }
 
