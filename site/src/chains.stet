@@ -114,6 +114,7 @@ pub fn find_witnessed_chain(
       reached[n] != to and meets_only(morning, witnesses, reached[n], reached)
     }
 
+    // Nearer things are searched from first, so the first chain to reach a thing is a shortest one.
     invariant reached.has(from) and all_shortest(morning, witnesses, from, chains, reached)
     invariant are_queued(chains, searched)
 
@@ -166,7 +167,6 @@ fn reach_further(
 
   here = reached[n]
   for at, onto in Thing.all {
-    invariant all_shortest(morning, witnesses, from, chains, reached)
     invariant every other in Thing.all[..at] {
       every beat: Beat {
         reached.has(other) or not is_witnessed(morning, witnesses, beat, here, other)
@@ -258,11 +258,6 @@ proof fn lies_further(
       hops[..hops.size - 1],
       last.from,
     )
-    prove leads_in_sight(morning, witnesses, from, hops[..hops.size - 1], last.from)
-    if reached.find(last.from) is some(n) {
-      prove takes_at_least(morning, witnesses, from, last.from, chains[n].size)
-      prove chains[n].size < hops.size
-    }
   }
 }
 
