@@ -89,10 +89,19 @@ pub fn reachable(morning: Morning, from: Thing) -> List<Thing> {
     result.has(thing) == any hops: List<Hop> { leads(morning, from, hops, thing) }
   }
 
-  Thing.all.filter(thing => find_chain(morning, from, thing, 0) is not none)
+  (reached, chains) = search(morning, Thing.all, from, none, 0)
+  prove every n in 0..reached.size { leads(morning, from, chains[n], reached[n]) }
+  prove every thing: Thing {
+    every hops: List<Hop> { reached.has(thing) or not leads(morning, from, hops, thing) }
+  } by {
+    is_its_own_witness(morning, from, hops, thing)
+    stays_among(morning, Thing.all, reached, from, hops, thing)
+  }
+
+  Thing.all.filter(thing => reached.has(thing))
 }
 
-// A chain with the fewest hops by witnessed meetings alone, by breadth-first search.
+// A chain with the fewest hops by witnessed meetings alone.
 pub fn find_witnessed_chain(
   morning: Morning,
   witnesses: [Thing],
@@ -105,21 +114,39 @@ pub fn find_witnessed_chain(
     every hops: List<Hop> { not leads_in_sight(morning, witnesses, from, hops, to) }
   }
 
+  (reached, chains) = search(morning, witnesses, from, to, near)
+  if reached.find(to) is some(n) { return chains[n] }
+  prove every hops: List<Hop> { not leads_in_sight(morning, witnesses, from, hops, to) } by {
+    stays_among(morning, witnesses, reached, from, hops, to)
+  }
+
+  none
+}
+
+// A breadth-first search, which returns the things that it reached and a chain to each. It stops
+// when it has reached `goal`, or else when they meet only each other.
+fn search(
+  morning: Morning,
+  witnesses: [Thing],
+  from: Thing,
+  goal: Thing?,
+  near: Beat,
+) -> (List<Thing>, List<List<Hop>>) {
+  claim result.0.has(from) and all_shortest(morning, witnesses, from, result.1, result.0)
+  claim (goal is some(to) and result.0.has(to))
+    or every thing in result.0 { meets_only(morning, witnesses, thing, result.0) }
+
   var reached: List<Thing> = [from]
   var chains: List<List<Hop>> = [[]]
   var searched = 0
   while searched < reached.size {
-    // When the search runs out, this says that the things it reached meet only each other.
-    invariant every n in 0..searched {
-      reached[n] != to and meets_only(morning, witnesses, reached[n], reached)
-    }
+    invariant every n in 0..searched { meets_only(morning, witnesses, reached[n], reached) }
 
     // Nearer things are searched from first, so the first chain to reach a thing is a shortest one.
     invariant reached.has(from) and all_shortest(morning, witnesses, from, chains, reached)
     invariant are_queued(chains, searched)
 
-    here = reached[searched]
-    if here == to { return chains[searched] }
+    if goal is some(to) and reached.has(to) { break }
     prove every other: Thing {
       every hops: List<Hop> {
         if leads_in_sight(morning, witnesses, from, hops, other) {
@@ -134,11 +161,7 @@ pub fn find_witnessed_chain(
     searched += 1
   }
 
-  prove every hops: List<Hop> { not leads_in_sight(morning, witnesses, from, hops, to) } by {
-    stays_among(morning, witnesses, reached, from, hops, to)
-  }
-
-  none
+  (reached, chains)
 }
 
 // Adds each thing that `reached[n]` meets and that's new to the search, with a chain to it.
