@@ -43,7 +43,7 @@
 .seals {
   display: flex;
   flex-wrap: wrap;
-  gap: 12px;
+  gap: 8px;
   padding: 0;
 }
 
@@ -52,8 +52,8 @@
   place-content: center;
   justify-items: center;
   gap: 3px;
-  width: 124px;
-  height: 124px;
+  width: 120px;
+  height: 120px;
   margin: 0;
   padding: 14px;
   border-radius: 50%;
