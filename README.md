@@ -18,9 +18,9 @@ on that morning's first bowl, with a fresh quest on the first question that you 
 an unfinished journey isn't kept. If your device asks for reduced motion, the clock jumps from stop
 to stop.
 
-If the browser crashes, the latest postcards come back a moment after the page opens, so it may
-first ask a question that you've already answered. So may a second tab. A question keeps the first
-postcard that it got.
+If the browser crashes, the latest postcards and notes come back a moment after the page opens, so
+it may first ask a question that you've already answered. So may a second tab. A question keeps the
+first postcard that it got.
 
 It's written in Stet, whose pages are experimental, and it has been tried only in Chromium.
 
@@ -59,8 +59,8 @@ It's written in Stet, whose pages are experimental, and it has been tried only i
 - **A window that's wider than tall,** from 667 by 375 up, shows the picture, Rewind, Forward, the
   timeline, the hop buttons and the question together. The picture has at least half its height. Hop
   buttons that don't fit scroll in their own row, which brings a lit one into sight. The column with
-  the quest scrolls too, and goes back to its top for each new question or answer. In an upright or
-  narrower window, the parts are stacked.
+  the quest scrolls too, and goes back to its top for each new question, answer or lead. A lead
+  shows above the question. In an upright or narrower window, the parts are stacked.
 - **"Found out!"** shows for the newest answer only. It goes after five seconds, or when you go on
   to the next quest or finish the morning.
 - **Every bubble** has its speaker's name, and **every coin** has its own outline and emblem.
@@ -68,11 +68,14 @@ It's written in Stet, whose pages are experimental, and it has been tried only i
 ## Limits
 
 - A scrapbook that can't be read isn't announced. The page carries on from its spare copy, or from
-  an empty one if that can't be read either.
+  an empty one if that can't be read either. Notes that can't be read begin again from the
+  postcards' journeys, and their seals are lost.
 - A browser has no lock on its storage, so if two tabs save within a few milliseconds, one's change
   may be lost.
 - A quest stays as it was set. So a postcard that arrives later, from another tab or after a crash,
   can be about the same rumor.
+- Seals that an older scrapbook's journeys earned appear a moment after it's first opened, since
+  each of its mornings has to be simulated once.
 - A morning's last hour may be quiet. On morning 2535, nothing changes hands after 8:11.
 
 ## The rules, and how they're kept
@@ -91,6 +94,9 @@ Lying in the same boat isn't a meeting. A rumor is a thing too, held by the last
 | A morning asks about one rumor twice only when no other could be asked about. | When a quest is set, after a reload too, it's about a thing that has one of that morning's postcards only if every thing that could be asked about from there has one. | That merely riding a rumor doesn't rule it out. That morning 714, where only one rumor suits, still gives six postcards. |
 | The camera hops only at a meeting. | A hop succeeds just when the two things are meeting, and they're then in one boat or in two that touch. Every meeting allows one, and each is added to the journey. Moving the clock and setting a quest leave the camera on its thing. | How long a meeting lasts, and that the page offers the right hops. |
 | The scrapbook only grows. | Pasting a postcard or beginning a morning keeps every earlier postcard, and never turns the day back. Joining two copies gives a postcard for each question that either has answered, and no others. | Saving and loading it, with several tabs and a killed browser too. |
+| The notes have every meeting of each ridden thing, and no other. | A visit counts a thing as ridden just when the camera has been on it. Given what's ridden, a thing's listed times are exactly those of its meetings that a ridden thing is at, in order. It's seen just when it isn't ridden, and meets a thing that is. The total is of all that a chain leads to from the first bowl. | Joining a visit's things with the saved ones and the postcards'. What the notes draw and flag, and that they name no people. That they make no difference to a quest. |
+| The notes never shrink, and a seal is for good. | Riding more keeps every noted meeting. Neither a visit nor the saved notes can forget a ridden thing, or a seal. Adding to one morning leaves the others alone. A morning is sealed just when all that it was first told could be reached has been added. | That the page adds the right things, and saves and loads them, with two tabs, a killed browser and an older scrapbook too. |
+| A lead uses only noted meetings, and arrives within the hops that it says. | There's a way whenever the notes hold one. It has only noted meetings, and none that does is shorter. Its first hop can be made, and leaves a way that's a hop shorter. A stray hop still leaves a way. The clock changes neither a lead's goal nor what's ridden. Asking for a lead moves nothing, and it ends on arrival or with another quest. | That the page asks for the way from the camera's thing, lights its next button, and ends a lead on Stop or "Show the way". |
 | Every mark can be seen whole. | The places worked out for the marks are in order, inside the row and clear of each other. One is away from where it was wanted only if it's up against a neighbor or the row's end. They're narrowed only if they don't fit. | Measuring the row, finding each time on it, and drawing the marks and stems there. Which of two marks gives way. That a press goes to the mark's own time, and moves no mark. |
 
 It's also proved that the search finds a chain whenever there is one, that Forward and Rewind aim
@@ -99,14 +105,15 @@ the time that it's bound for.
 
 ### Where the proofs stop
 
-They reach as far as `Visit`, the one value that holds a tab's day, camera, quest and answer. The
-compiler checks what the page may do around it:
+They reach as far as `Visit`, the one value that holds a tab's day, camera, quest and answer, what
+it has ridden and a lead's goal. The compiler checks what the page may do around it:
 
-- Only a page load and `play.next_morning` open a morning, and only the farewell note calls that
-  (app.stet).
+- Only a page load and `play.next_morning` open a morning, and only the farewell note calls that.
+  `game.reachable_on` may simulate one too, but gives out only a list of things (app.stet).
 - The picture can't read the real clock, random numbers or `play`'s state (stage.stet and
   package.stet).
-- Only `shelf.add`, which joins what it's given to what's there, saves anything (app.stet).
+- Only `shelf.add` and `shelf.add_to_log`, which join what they're given to what's there, save
+  anything (app.stet).
 - Nothing shows the kind of toast that can't be taken back (app.stet).
 
 Two things are left to the page tests. One is that the handlers make the right calls: `play` could
@@ -114,7 +121,8 @@ still put back an old copy of its visit, or forget to save. The other is what th
 a view could remember something in a var of its own.
 
 A proof says nothing about a call that panics or never ends, and those about `Visit` assume that the
-simulation returns. It's proved to end, and tested not to panic on days 1 to 100 and on random ones.
+simulation and the search for what's reachable return. The simulation is proved to end, and both are
+tested on days 1 to 100 and on random ones.
 The ranges of numbers and indexes are checked at run time wherever they aren't proved. Everything
 else is at most tested, including the market's customs and steering, that hulls keep clear of each
 other, and the rest of the page's layout, controls and charts.
@@ -125,14 +133,16 @@ It's all in site/src.
 
 | Part | Files |
 |-|-|
-| The rules | `morning`, `canal`, `clock`, `chains`, `ride`, `trip`, `quests`, `game`, `visit` |
+| The rules | `morning`, `canal`, `clock`, `chains`, `ride`, `trip`, `quests`, `game`, `notes`, `visit` |
 | The simulation | `market`, `dawn`, `deals`, `steering`, and the tables in `cast`, `things` and `rumors` |
 | From the record to pictures and words | `geometry`, `scene`, `spacing`, `journeys`, `words`, `quest_words` |
-| The state, and what's saved | `play`, `postcards`, `scrapbook`, `shelf` |
-| The views | `app`, `stage`, `dock`, `timeline`, `notebook`, `quest_note`, `chart`, `album`, `help`, `keys`, `leaflet` and art/ |
+| The state, and what's saved | `play`, `postcards`, `scrapbook`, `logbook`, `shelf` |
+| The views | `app`, `stage`, `dock`, `timeline`, `notebook`, `quest_note`, `chart`, `album`, `field_notes`, `help`, `keys`, `leaflet` and art/ |
 
 The tests name events of several mornings, so a change to the simulation means updating them. The
 timeline measures its row, so the page tests all need Chromium.
 
 The page uses Stet's look, icons, dialog, toasts, tooltips and shortcuts. It leaves out
-extra/zoomable, since a picture that could be panned would free the camera from its thing.
+extra/zoomable, since a picture that could be panned would free the camera from its thing. The
+notes' things are radio buttons and not an extra/tree_view, whose one thing to a row would show few
+of the forty at once. Their meetings are a short list in a fixed order, so it's no extra/data_table.
