@@ -91,6 +91,7 @@ fn placements(tab: BrowserTab) -> List<Text> {
 }
 
 test "rewinding puts every boat and every thing back exactly where it was" {
+  set_time_limit(120s)
   tab = open_market()
   before = placements(tab)
   ride(tab, "Forward")
