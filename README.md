@@ -11,7 +11,7 @@ limes, coins, bowls and gossip from 6:00 to 9:00. You start on a bowl of noodles
 - Each answer pastes a postcard of the journey into your **scrapbook**. After the last quest, there's
   a new morning.
 - Your **field notes** (N) have every meeting of every thing that you've ridden, and can lead you to
-  any thing in them.
+  any thing in them. Press a meeting there to go straight to it.
 
 The scrapbook, the notes and the morning's number are kept in your browser. A reload puts you back
 on that morning's first bowl, with a fresh quest on the first question that you haven't answered, so
@@ -46,6 +46,14 @@ It's written in Stet, whose pages are experimental, and it has been tried only i
 - **A lead** turns off "Show the way", and replaces any other. It ends on arrival, on Stop, on
   turning on "Show the way", on a reload, and with another quest or morning. It goes on past an
   answer, and past "Finish the morning", which begins neither.
+- **Pressing a noted meeting** closes the notes, and puts her on the chosen thing with the clock
+  stopped at that time, and the picture in sight. It happens at once, whatever her motion setting.
+  The morning, which quest she's on and "Show the way" stay as they were.
+- **She gets there by real hops,** over the things of the way, each at the noted meeting that's
+  nearest to the pressed time. Every hop is in her journey, every thing on the way counts as ridden,
+  and an answer that she comes to on the way is kept. A lead ends only if she ends up on its thing.
+- **If the notes hold no way there,** as an older scrapbook's may not, she goes by the morning's
+  shortest chain of meetings. If there's none, which takes a damaged save, its buttons are disabled.
 - **Each morning has its own notes,** which outlast reloads and crashes, and two tabs' notes add up.
   The things in a morning's postcard journeys count as ridden. Riding all that can be reached earns
   the morning a "Rode everything" seal in the scrapbook, for good.
