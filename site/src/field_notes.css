@@ -120,24 +120,25 @@
 }
 
 .details .eyebrow {
-  margin: 12px 0 2px;
+  margin: 12px 0 6px;
 }
 
-ol,
-ul {
+ol {
   margin: 0;
   padding: 0;
 }
 
-ul,
-li {
+li,
+.line,
+.company,
+.company > span {
   display: flex;
   align-items: center;
   gap: 3px;
   margin: 0;
 }
 
-ul {
+.company {
   flex-wrap: wrap;
   gap: 0 8px;
 }
@@ -153,9 +154,33 @@ time {
   background: #e6f5ef;
 }
 
-.meetings > li {
-  padding: 3px 0;
-  border-top: 1px dashed #d9c49c;
+.meetings {
+  display: grid;
+  gap: 6px;
+}
+
+.go {
+  justify-content: space-between;
+  width: 100%;
+  height: auto;
+  min-height: 44px;
+  padding: 3px 8px;
+  border: 2px solid var(--canal);
+  border-radius: 10px;
+  background: #fff;
+  box-shadow: 0 2px 0 var(--canal);
+  color: inherit;
+  font: inherit;
+  text-align: start;
+  white-space: normal;
+}
+
+.go:hover:enabled {
+  background: #e6f5ef;
+}
+
+.go > :global(svg) {
+  color: var(--canal);
 }
 
 @media (width < 560px) {

@@ -20,6 +20,11 @@ fn close_and_lead_to(thing: Thing) {
   play.lead_to(thing)
 }
 
+fn close_and_go_to(thing: Thing, beat: Beat) {
+  @chosen = none
+  play.go_to_meeting(thing, beat)
+}
+
 pub view FieldNotes() {
   if @chosen is some(thing) {
     <Leaflet title="Field notes" is_wide={true} on.close={@chosen = none}>
@@ -93,9 +98,7 @@ view Details(thing: Thing) {
     }
     <h4 class="eyebrow">"Noted meetings"</h4>
     <ol class="meetings">
-      for beat in play.field_notes.meetings(thing) {
-        <Line beat={beat} things={play.field_notes.morning.met_by(beat, thing)}/>
-      }
+      for beat in play.field_notes.meetings(thing) { <Meeting thing={thing} beat={beat}/> }
     </ol>
   </section>
 }
@@ -107,18 +110,33 @@ view Way(to: Thing) {
       <button class="primary" on.click={close_and_lead_to(to)}>"Lead me there"</button>
     </div>
     <ol class="way">
-      for hop in hops key hop.onto { <Line beat={hop.beat} things={[hop.onto]}/> }
+      for hop in hops key hop.onto { <li><Line beat={hop.beat} things={[hop.onto]}/></li> }
     </ol>
   } else {
     <p class="distance">"Your notes hold no way there yet."</p>
   }
 }
 
-view Line(beat: Beat, things: [Thing]) {
+view Meeting(thing: Thing, beat: Beat) {
   <li>
-    <time>{clock.label(middle_of(beat))}</time>
-    <ul>
-      for thing in things { <li><Badge thing={thing}/> {thing.title}</li> }
-    </ul>
+    <button
+      class="go"
+      aria-label="Go to the {thing.title} at {clock.label(middle_of(beat))}"
+      aria-describedby="meeting-{beat}"
+      disabled={not play.reachable.has(thing)}
+      on.click={close_and_go_to(thing, beat)}
+    >
+      <span class="line" id="meeting-{beat}">
+        <Line beat={beat} things={play.field_notes.morning.met_by(beat, thing)}/>
+      </span>
+      <Icon name={icons.arrow_right}/>
+    </button>
   </li>
+}
+
+view Line(beat: Beat, things: [Thing]) {
+  <time>{clock.label(middle_of(beat))}</time>
+  <span class="company">
+    for thing in things { <span><Badge thing={thing}/> " {thing.title}"</span> }
+  </span>
 }

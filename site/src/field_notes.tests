@@ -1,8 +1,11 @@
-import test_tabs { css }
+import test_tabs { BrowserTab, css, wait }
 import ./cast { Person }
 import ./player { book_after }
 import ./scrapbook { Scrapbook }
-import ./visitor { choose, go_to, hop_at, open_in_window, open_with, open_without_motion, shown }
+import ./visitor {
+  ask_for_a_lead, choose, go_to, go_to_meeting, hop_at, open_in_window, open_market, open_with,
+  open_without_motion, shown,
+}
 
 with test_tabs
 
@@ -86,16 +89,110 @@ test "the way to a thing has each hop's time and thing" {
 }
 
 // She may have wandered far between two quests, which an older scrapbook doesn't record.
+fn book_with_a_gap(day: Int, far_off: Thing) -> Scrapbook {
+  var book = book_after(day, 0), postcard = copy book_after(day, 1).postcards[0]
+  postcard.strands[1].thing = far_off
+  book.paste(postcard)
+  book
+}
+
 test "the notes say so if they hold no way" {
   set_time_limit(120s)
-  var postcard = copy book_after(1, 1).postcards[0]
-  postcard.strands[1].thing = :white_lotus
-  var book = Scrapbook()
-  book.paste(postcard)
-  tab = open_with(book)
+  tab = open_with(book_with_a_gap(1, :white_lotus))
   tab.press("n")
   choose(tab, :white_lotus)
   expect shown(tab, ".distance, .way") == "Your notes hold no way there yet."
+}
+
+fn whereabouts(tab: BrowserTab) -> Text { shown(tab, "dialog, .clock, .riding :is(h2, p), .hop") }
+fn tally(tab: BrowserTab) -> Text { shown(tab, ".journey h2, .open-notes") }
+
+test "pressing a meeting of the camera's own thing moves only the clock" {
+  set_time_limit(120s)
+  tab = open_without_motion()
+  tab.click("Field notes (1 of 40)")
+  expect tab.count(css(".meetings button")) == 5
+  tab.click("Go to the red bowl at 6:47")
+  expect whereabouts(tab) == "6:47 | Riding the red bowl | Tam hands it to Mae Noi. | copper coin"
+  expect tally(tab) == "Your journey · 0 hops | Field notes (1 of 40)"
+  expect tab.is_checked("Show the way") and tab.name_of(css(".hinted")) == "Go to 6:19"
+}
+
+test "pressing another thing's meeting hops onto it, and the notes keep that" {
+  set_time_limit(120s)
+  tab = open_without_motion()
+  tab.press("n")
+  choose(tab, :gold_coin)
+  expect tab.count(css(".meetings button")) == 1 and tab.count(css(".way button")) == 0
+  tab.click("Go to the gold coin at 7:03")
+  expect whereabouts(tab)
+    == "7:03 | Riding the gold coin | Fon hands it to Mae Noi. | red bowl | dried chili"
+  expect tally(tab) == "Your journey · 1 hop | Field notes (2 of 40)"
+  expect shown(tab, ".quest h2, .progress strong") == "Who grew the garnish? | 2 hops away"
+
+  tab.reload()
+  tab.click("Field notes (2 of 40)")
+  choose(tab, :gold_coin)
+  expect shown(tab, ".meetings time") == "6:05 | 7:03 | 7:13"
+}
+
+test "pressing the meeting that answers the quest earns its postcard" {
+  set_time_limit(120s)
+  tab = open_without_motion()
+  go_to_meeting(tab, :plump_lime, "6:19")
+  expect shown(tab, ".riding h2, .solution, .open-scrapbook")
+    == "Riding the plump lime | Scrapbook (0)"
+  go_to_meeting(tab, :plump_lime, "6:03")
+  expect shown(tab, ".solution") == "Fon grew the plump lime."
+  expect tab.is_visible("Found out! Fon grew the plump lime.")
+  tab.click("Scrapbook (1)")
+  expect shown(tab, ".postcard .eyebrow") == "Morning 1 · 1 hop ★ shortest way"
+}
+
+test "a lead goes on from each meeting that's pressed, and ends at one of its own thing's" {
+  set_time_limit(120s)
+  tab = open_without_motion()
+  ask_for_a_lead(tab, :fish_rumor)
+  expect shown(tab, ".lead h2") == "Leading to the fish rumor: 1 hop"
+  go_to_meeting(tab, :gold_coin, "7:03")
+  expect shown(tab, ".lead h2") == "Leading to the fish rumor: 2 hops"
+  expect not tab.is_checked("Show the way")
+  go_to_meeting(tab, :red_bowl, "7:03")
+  expect shown(tab, ".lead h2") == "Leading to the fish rumor: 1 hop"
+  go_to_meeting(tab, :fish_rumor, "6:37")
+  expect tab.count(css(".lead")) == 0
+  expect tally(tab) == "Your journey · 3 hops | Field notes (3 of 40)"
+}
+
+test "a meeting can be pressed by the keyboard alone, and the clock then stays there" {
+  set_time_limit(120s)
+  tab = open_market()
+  for key in ["n", "right", "right", "right", "right", "right", "tab", "tab"] { tab.press(key) }
+  expect tab.is_focused("Go to the copper coin at 6:47")
+  tab.press(each("enter", "space"))
+  wait(5s)
+  expect whereabouts(tab) == "6:47 | Riding the copper coin | Mae Noi hands it to Tam. | red bowl"
+  expect tally(tab) == "Your journey · 1 hop | Field notes (2 of 40)"
+}
+
+test "a meeting is reached by real hops, even if the notes hold no way there" {
+  set_time_limit(120s)
+  tab = open_with(book_with_a_gap(1, :white_lotus))
+  tab.press("n")
+  choose(tab, :white_lotus)
+  time = tab.texts(css(".meetings time"))[0]
+  tab.click("Go to the white lotus at {time}")
+  expect shown(tab, ".clock, .riding h2") == "{time} | Riding the white lotus"
+  expect tally(tab) == "Your journey · 3 hops | Field notes (4 of 40)"
+}
+
+// No chain leads to the pink lotus on morning 103, so only a damaged scrapbook could have it.
+test "a meeting that no chain leads to can't be pressed" {
+  set_time_limit(120s)
+  tab = open_with(book_with_a_gap(103, :pink_lotus))
+  tab.press("n")
+  choose(tab, :pink_lotus)
+  expect tab.is_disabled("Go to the pink lotus at 6:47")
 }
 
 test "on a phone, every thing can be chosen by a finger, and nothing scrolls sideways" {

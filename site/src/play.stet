@@ -1,7 +1,9 @@
 // The page's state, and everything that changes it.
 import widgets/toasts
 import ./clock { Direction, Time }
+import ./errand
 import ./game { Step, reachable_on, step_toward }
+import ./morning { Beat }
 import ./notes { Notes }
 import ./postcards { Postcard }
 import ./shelf
@@ -114,6 +116,15 @@ pub fn hop(onto: Thing) {
   if @visit.hop(onto) is some(postcard) { celebrate(postcard) }
   keep_notes()
   glide()
+}
+
+pub fn go_to_meeting(thing: Thing, beat: Beat) {
+  pause()
+  if errand.go_to_meeting(edit @visit, @ridden, thing, beat) is some(postcard) {
+    celebrate(postcard)
+  }
+
+  keep_notes()
 }
 
 fn keep_notes() {

@@ -2,7 +2,9 @@
 import test_tabs { BoundingBox, BrowserTab, css, wait }
 import ./player { book_after }
 import ./things { Thing }
-import ./visitor { go_to, open_market, open_with, open_without_motion, shown }
+import ./visitor {
+  go_to, go_to_meeting, hop_at, open_market, open_with, open_without_motion, shown,
+}
 
 with test_tabs
 
@@ -102,6 +104,31 @@ test "a running clock rewinds to the same picture too" {
   visitor.ride(tab, "Forward")
   expect tab.count(css("[data-thing=red_bowl] .noodles")) == 0
   visitor.ride(tab, "Rewind")
+  expect_to_see(tab, before)
+}
+
+test "a meeting that's pressed in the notes looks just as it does by the timeline" {
+  set_time_limit(240s)
+  tab = open_market()
+  hop_at(tab, "7:03", "gold coin")
+  visitor.ride(tab, "Go to 7:13")
+  wait(1s)
+  by_the_timeline = look(tab)
+
+  // From the fish rumor it's two hops, and the last isn't at the meeting that's pressed.
+  tab.reload()
+  hop_at(tab, "6:37", "fish rumor")
+  wait(1s)
+  go_to_meeting(tab, :gold_coin, "7:13")
+  expect_to_see(tab, by_the_timeline)
+}
+
+test "pressing the meeting that she's already at only closes the notes" {
+  set_time_limit(240s)
+  tab = open_without_motion()
+  (before, notebook) = (look(tab), shown(tab, ".notebook"))
+  go_to_meeting(tab, :red_bowl, "6:19")
+  expect tab.count(css("dialog")) == 0 and shown(tab, ".notebook") == notebook
   expect_to_see(tab, before)
 }
 

@@ -117,6 +117,13 @@ pub fn kill_and_reopen(tab: BrowserTab) {
 // Chooses a thing in the field notes, which have to be open.
 pub fn choose(tab: BrowserTab, thing: Thing) { tab.click(css(".entry [value={thing.name}]")) }
 
+// Presses the thing's meeting at a time such as "6:19", in the field notes.
+pub fn go_to_meeting(tab: BrowserTab, thing: Thing, time: Str) {
+  tab.click(css(".open-notes"))
+  choose(tab, thing)
+  tab.click("Go to the {thing.title} at {time}")
+}
+
 pub fn ask_for_a_lead(tab: BrowserTab, thing: Thing) {
   tab.click(css(".open-notes"))
   choose(tab, thing)
