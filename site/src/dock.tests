@@ -153,3 +153,20 @@ test "an upright phone scrolls back from the notes' button, to the lead and its 
     press_middle(tab, css(".hinted"))
   }
 }
+
+test "on a phone, a meeting that's tapped in the notes leaves the picture in sight" {
+  set_time_limit(240s)
+  (width, height) = each((320, 700), (667, 375), (568, 320))
+  tab = open_in_window(book_after(1, 0), width, height)
+
+  // The second time, she's already there.
+  for _ in 0..2 {
+    tab.tap(css(".open-notes"))
+    expect not tab.overflows_horizontally(css("html, dialog, .details, .go"))
+    expect tab.bounding_boxes(css(".go")).all(box => box.height >= 44.0)
+    tab.tap(css(".meetings > :last-child button"))
+    expect shown(tab, "dialog, .clock") == "7:03" and not tab.overflows_horizontally(css("html"))
+    expect_in_sight(tab, ".stage, .clock, .halo", width, height)
+    if width == 667 { expect_ready_to_play(tab, width, height) }
+  }
+}

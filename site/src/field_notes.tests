@@ -173,6 +173,17 @@ test "a meeting can be pressed by the keyboard alone, and the clock then stays t
   wait(5s)
   expect whereabouts(tab) == "6:47 | Riding the copper coin | Mae Noi hands it to Tam. | red bowl"
   expect tally(tab) == "Your journey · 1 hop | Field notes (2 of 40)"
+  tab.press("tab")
+  expect tab.is_focused("Hop onto the red bowl")
+}
+
+test "a double click on a meeting presses nothing that was behind the notes" {
+  set_time_limit(120s)
+  tab = open_in_window(book_after(1, 0), 667, 375)
+  tab.press("n")
+  tab.double_click("Go to the red bowl at 7:03")
+  expect shown(tab, "dialog, .clock, .riding h2") == "7:03 | Riding the red bowl"
+  expect tab.is_checked("Show the way")
 }
 
 test "a meeting is reached by real hops, even if the notes hold no way there" {

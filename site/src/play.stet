@@ -125,6 +125,12 @@ pub fn go_to_meeting(thing: Thing, beat: Beat) {
   }
 
   keep_notes()
+
+  // Otherwise the focus would go back to the notes' button, and scroll a phone down to it.
+  Window.focus("hops")
+  scroll_to_the_note()
+  Window.scroll("html", 0, 0)
+  Window.scroll_into_view("stage")
 }
 
 fn keep_notes() {

@@ -22,7 +22,7 @@ pub view Stage(ride: Ride, is_gliding: Bool, on.hop: Thing) {
 
   live seen = Scene(ride)
 
-  <div class="stage" class.gliding={is_gliding}>
+  <div class="stage" id="stage" class.gliding={is_gliding}>
     <svg
       viewBox="-660 -300 1320 600"
       preserveAspectRatio="xMidYMid slice"
