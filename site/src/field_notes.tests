@@ -226,7 +226,12 @@ test "the help explains the notes, and gives their key" {
   set_time_limit(120s)
   tab = open_without_motion()
   tab.click("How to play")
-  for words in ["Your field notes have", "“Lead me there”", "Open the field notes"] {
+  for words in [
+    "Your field notes have",
+    "“Lead me there”",
+    "press one of its meetings",
+    "Open the field notes",
+  ] {
     expect tab.has_text(css("dialog"), words)
   }
 }

@@ -16,7 +16,7 @@ pub view Help(on.close) {
       "Each quest asks where a thing came from, or where it ends up. Hop your way onto it and ride it there, and the journey goes in your scrapbook."
     </Tip>
     <Tip thing={:gold_coin} title="Look it up.">
-      "Your field notes have every meeting of each thing that you've ridden this morning. Choose a thing in them, and “Lead me there” lights the way."
+      "Your field notes have every meeting of each thing that you've ridden this morning. Choose a thing in them, and “Lead me there” lights the way. Or press one of its meetings, to go straight there."
     </Tip>
     <shortcuts.Sheet commands={keys.commands}/>
   </Leaflet>
