@@ -48,7 +48,8 @@ It's written in Stet, whose pages are experimental, and it has been tried only i
   answer, and past "Finish the morning", which begins neither.
 - **Pressing a noted meeting** closes the notes, and puts her on the chosen thing with the clock
   stopped at that time, and the picture in sight. It happens at once, whatever her motion setting.
-  The morning, which quest she's on and "Show the way" stay as they were.
+  The morning, which quest she's on and "Show the way" stay as they were. The focus goes to the row
+  of hops. If she's already there, only the focus and the scrolling change.
 - **She gets there by real hops,** over the things of the way, each at the noted meeting that's
   nearest to the pressed time. Every hop is in her journey, every thing on the way counts as ridden,
   and an answer that she comes to on the way is kept. A lead ends only if she ends up on its thing.
@@ -67,8 +68,9 @@ It's written in Stet, whose pages are experimental, and it has been tried only i
 - **A window that's wider than tall,** from 667 by 375 up, shows the picture, Rewind, Forward, the
   timeline, the hop buttons and the question together. The picture has at least half its height. Hop
   buttons that don't fit scroll in their own row, which brings a lit one into sight. The column with
-  the quest scrolls too, and goes back to its top for each new question, answer or lead. A lead
-  shows above the question. In an upright or narrower window, the parts are stacked.
+  the quest scrolls too, and goes back to its top for each new question, answer or lead, and on
+  going to a meeting. A lead shows above the question. In an upright or narrower window, the parts
+  are stacked.
 - **"Found out!"** shows for the newest answer only. It goes after five seconds, or when you go on
   to the next quest or finish the morning.
 - **Every bubble** has its speaker's name, and **every coin** has its own outline and emblem.
@@ -105,6 +107,7 @@ Lying in the same boat isn't a meeting. A rumor is a thing too, held by the last
 | The notes have every meeting of each ridden thing, and no other. | A visit counts a thing as ridden just when the camera has been on it. Given what's ridden, a thing's listed times are exactly those of its meetings that a ridden thing is at, in order. It's seen just when it isn't ridden, and meets a thing that is. The total is of all that a chain leads to from the first bowl. | Joining a visit's things with the saved ones and the postcards'. What the notes draw and flag, and that they name no people. That they make no difference to a quest. |
 | The notes never shrink, and a seal is for good. | Riding more keeps every noted meeting. Neither a visit nor the saved notes can forget a ridden thing, or a seal. Adding to one morning leaves the others alone. A morning is sealed just when all that it was first told could be reached has been added. | That the page adds the right things, and saves and loads them, with two tabs, a killed browser and an older scrapbook too. |
 | A lead uses only noted meetings, and arrives within the hops that it says. | There's a way whenever the notes hold one. It has only noted meetings, and none that does is shorter. Its first hop can be made, and leaves a way that's a hop shorter. A stray hop still leaves a way. The clock changes neither a lead's goal nor what's ridden. Asking for a lead moves nothing, and it ends on arrival or with another quest. | That the page asks for the way from the camera's thing, lights its next button, and ends a lead on Stop or "Show the way". |
+| Going to a meeting arrives at it, and never changes the morning or the quest. | If any chain leads to the thing, the camera ends up on it at that meeting's time. If none does, or she's already there, the visit is unchanged. The morning and the quest are the same, nothing ridden is forgotten, and no answer is lost or given twice. A lead keeps its goal unless she ends up on it. If the notes hold a way, the route that's worked out is a shortest one by noted meetings. | That a button passes on its own thing and time, and that the picture matches the timeline's. That the journey gains just the route's hops, and where each is made. That the clock stops, the notes and postcard are saved, "Show the way" stays, and the picture is in sight. |
 | Every mark can be seen whole. | The places worked out for the marks are in order, inside the row and clear of each other. One is away from where it was wanted only if it's up against a neighbor or the row's end. They're narrowed only if they don't fit. | Measuring the row, finding each time on it, and drawing the marks and stems there. Which of two marks gives way. That a press goes to the mark's own time, and moves no mark. |
 
 It's also proved that the search finds a chain whenever there is one, that Forward and Rewind aim
@@ -141,7 +144,7 @@ It's all in site/src.
 
 | Part | Files |
 |-|-|
-| The rules | `morning`, `canal`, `clock`, `chains`, `ride`, `trip`, `quests`, `game`, `notes`, `visit` |
+| The rules | `morning`, `canal`, `clock`, `chains`, `ride`, `trip`, `quests`, `game`, `notes`, `visit`, `errand` |
 | The simulation | `market`, `dawn`, `deals`, `steering`, and the tables in `cast`, `things` and `rumors` |
 | From the record to pictures and words | `geometry`, `scene`, `spacing`, `journeys`, `words`, `quest_words` |
 | The state, and what's saved | `play`, `postcards`, `scrapbook`, `logbook`, `shelf` |
