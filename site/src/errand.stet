@@ -61,6 +61,7 @@ pub fn go_to_meeting(edit visit: Visit, ridden: [Thing], thing: Thing, beat: Bea
   hops = try route(notes, visit.game.ride.thing, thing, beat)
   (goal, was_answered) = (copy visit.goal, visit.found is not none)
   for n, hop in hops {
+    // The hops that are left lead on from the camera's thing, so none of them is refused.
     invariant leads(notes.morning.value, visit.game.ride.thing, hops[n..], thing)
     invariant n > 0 or identical(visit, before)
 
