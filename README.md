@@ -92,51 +92,53 @@ It's written in Stet, whose pages are experimental, and it has been tried only i
 
 Two things *meet* when they pass between the same two people at the same time, in either direction.
 Lying in the same boat isn't a meeting. A rumor is a thing too, held by the last person to hear it.
+A *chain* is a series of meetings that leads from one thing to another, in any order of time.
+
+The proofs are about the game underneath the page. **For every rule below, these are only tested:**
+that a button or key does the right thing, what the page draws, says and lights up, and that things
+are saved and loaded, with several tabs, a killed browser or an older scrapbook too. The last column
+has what else is only tested.
 
 | Rule | Proved | Only tested |
 |-|-|-|
-| Every thing has exactly one holder. | In a morning's record, each thing is always in one boat's cargo, and in no other. The owners that the simulation goes by are the record's. | That each thing is drawn once, in its holder's boat, and moves without jumping. |
-| Things change hands only between boats that touch. | In any record, the two boats lie still in neighboring berths of one lane for the whole handover. A thing that's offered to such boats goes to one of them, and nothing else changes hands. | That the simulation offers things only to such boats, and that they're drawn prow to prow. |
-| Rewinding shows the very same morning. | A tab's record is always the one that its morning's number gives. Moving the clock, hopping and setting a quest change neither. Moving the clock away and back leaves the camera and its quest exactly as they were, though an answer that's found on the way is kept. | That the picture's shapes, its sky and its words are the same on the way back, on mornings 1 to 3. That a reload opens the same number. |
-| A quest is set only when a chain of meetings leads to the answer. | While there's a quest, there's a chain from the camera's thing to the quest's, however far you stray. Its clue is a meeting of that thing that really happens, and every hint can be followed. Riding that thing to dawn or to closing time, as the quest asks, answers it. | That the hints get there, by a shortest chain. The wording of clues and hints. |
-| An answer is true, and has to be reached. | It's the person who holds the thing at that end of the morning. It appears only when the camera is on the thing, and that person holds it or is handing it over. | That it's the right end for the question, so that a gardener grew the garnish and a potter made the bowl. The postcard's words and chart. |
-| The quests don't run out early. | A new quest is on a question that the scrapbook lacks for that morning. There is one whenever a chain leads to another thing that suits such a question. Wherever the camera goes, it's worked out correctly whether another can be asked, or is about the camera's own thing and has to wait for a hop. | That the farewell note says so. Which things suit a question, and the lesser preferences among them. That days 1 to 100 have all six in order, with or without reloads, if you follow the hints. |
-| A morning asks about one rumor twice only when no other could be asked about. | When a quest is set, after a reload too, it's about a thing that has one of that morning's postcards only if every thing that could be asked about from there has one. | That merely riding a rumor doesn't rule it out. That morning 714, where only one rumor suits, still gives six postcards. |
-| The camera hops only at a meeting. | A hop succeeds just when the two things are meeting, and they're then in one boat or in two that touch. Every meeting allows one, and each is added to the journey. Moving the clock and setting a quest leave the camera on its thing. | How long a meeting lasts, and that the page offers the right hops. |
-| The scrapbook only grows. | Pasting a postcard or beginning a morning keeps every earlier postcard, and never turns the day back. Joining two copies gives a postcard for each question that either has answered, and no others. | Saving and loading it, with several tabs and a killed browser too. |
-| The notes have every meeting of each ridden thing, and no other. | A visit counts a thing as ridden just when the camera has been on it. Given what's ridden, a thing's listed times are exactly those of its meetings that a ridden thing is at, in order. It's seen just when it isn't ridden, and meets a thing that is. The total is of all that a chain leads to from the first bowl. | Joining a visit's things with the saved ones and the postcards'. What the notes draw and flag, and that they name no people. That they make no difference to a quest. |
-| The notes never shrink, and a seal is for good. | Riding more keeps every noted meeting. Neither a visit nor the saved notes can forget a ridden thing, or a seal. Adding to one morning leaves the others alone. A morning is sealed just when all that it was first told could be reached has been added. | That the page adds the right things, and saves and loads them, with two tabs, a killed browser and an older scrapbook too. |
-| A lead uses only noted meetings, and arrives within the hops that it says. | There's a way whenever the notes hold one. It has only noted meetings, and none that does is shorter. Its first hop can be made, and leaves a way that's a hop shorter. A stray hop still leaves a way. The clock changes neither a lead's goal nor what's ridden. Asking for a lead moves nothing, and it ends on arrival or with another quest. | That the page asks for the way from the camera's thing, lights its next button, and ends a lead on Stop or "Show the way". |
-| Going to a meeting arrives at it, and never changes the morning or the quest. | If any chain leads to the thing, the camera ends up on it at that meeting's time. If none does, or she's already there, the visit is unchanged. The morning and the quest are the same, nothing ridden is forgotten, and no answer is lost or given twice. A lead keeps its goal unless she ends up on it. If the notes hold a way, the route that's worked out is a shortest one by noted meetings. | That a button passes on its own thing and time, and that the picture matches the timeline's. That the journey gains just the route's hops, and where each is made. That the clock stops, the notes and postcard are saved, "Show the way" stays, and the picture is in sight. |
-| Every mark can be seen whole. | The places worked out for the marks are in order, inside the row and clear of each other. One is away from where it was wanted only if it's up against a neighbor or the row's end. They're narrowed only if they don't fit. | Measuring the row, finding each time on it, and drawing the marks and stems there. Which of two marks gives way. That a press goes to the mark's own time, and moves no mark. |
+| Every thing has exactly one holder. | All morning, each thing is in one boat, and in no other. | That it's drawn once, in that boat, and moves without jumping. |
+| Things change hands only between boats that touch. | The two boats lie still, next to each other in one lane, for the whole handover. | That two people do trade once both have reached the place that they agreed on. |
+| Rewinding shows the very same morning. | A morning's number fixes all that happens in it. Moving the clock, hopping and setting a quest never change the morning. Moving the clock away and back leaves the camera and its quest as they were, though an answer that's found on the way is kept. | That the picture and its words are the same on the way back, on mornings 1 to 3. That a reload opens the same morning. |
+| A quest is set only when a chain of meetings leads to the answer. | However far you stray, a chain leads from your thing to the quest's. The clue is a real meeting of the quest's thing, and every hint can be followed. Riding that thing to dawn or to closing time, as the quest asks, answers it. | That following the hints gets you there, by the fewest hops. The count of hops away, and "★ shortest way". |
+| An answer is true, and has to be reached. | It's the person who holds the thing at dawn or at closing time, as the quest asks. It's earned only while you're on the thing, and that person holds it or is handing it over. Pressing a noted meeting can take you through that moment without showing it. | That the question asks about the right end of the morning, so that a gardener grew the garnish and a potter made the bowl. |
+| The quests don't run out early. | A new quest is on a question that has no postcard that morning. One is set whenever a chain leads to another thing that suits such a question. The game knows when one is about your own thing, and has to wait for a hop. | Which things suit a question, and which is preferred. That mornings 1 to 100 have all six in order, with or without reloads, if you follow the hints. |
+| A morning asks about one rumor twice only when no other could be asked about. | A new quest is about a thing that already has a postcard that morning only if no other thing could be asked about from where you are. That holds after a reload too. | That merely riding a rumor doesn't rule it out. That morning 714, where only one rumor suits, still gives six postcards. |
+| The camera hops only at a meeting. | A hop succeeds just when the two things are meeting, and they're then in one boat or in two that touch. Every meeting allows a hop. Moving the clock and setting a quest leave you on your thing. | How long a meeting lasts. That your journey and its postcard have every hop. |
+| The scrapbook only grows. | Pasting a postcard or beginning a morning keeps every earlier postcard, and never turns the scrapbook back to an earlier morning. Joining two copies gives a postcard for each question that either has answered, and no others. | That a save joins the new copy to the old. |
+| The notes have every meeting of each ridden thing, and no other. | A tab counts a thing as ridden just when you've been on it since that tab opened the morning. A thing's noted meetings are exactly those that a ridden thing is at, in order of time. A thing is seen just when it isn't ridden, and meets one that is. It counts as reachable just when a chain leads to it from the first bowl. | Adding what was ridden before a reload, in another tab or in a postcard's journey. The two numbers on the button. That the notes make no difference to a quest. |
+| The notes never shrink, and a seal is for good. | Riding more keeps every noted meeting. Adding to the notes removes no ridden thing and no seal, and leaves the other mornings alone. A morning is sealed just when its notes have every thing on its list of reachable ones. | That the right things, and the right list, go into the notes. Notes that can't be read are lost, as "Limits" says. |
+| A lead uses only noted meetings, and arrives within the hops that it says. | A way is found whenever the notes hold one, and it's a shortest one by noted meetings. Its first hop can be made, and leaves a way that's a hop shorter. A stray hop still leaves a way. Asking for a lead moves nothing. Moving the clock doesn't end it, but arriving or another quest does. | That the way starts from your thing. That Stop and "Show the way" end a lead. |
+| Going to a meeting arrives at it, and never changes the morning or the quest. | If any chain leads to the thing, you end up on it at that meeting's time. If none does, or you're already there, nothing moves. The morning and the quest are the same, nothing ridden is forgotten, and no answer is lost or given twice. A lead goes on unless you end up on its thing. If the notes hold a way, the planned hops are the fewest by noted meetings. | That the journey gains just those hops, and where each is made. That the clock stops, "Show the way" stays as it was, and the picture is in sight and matches the timeline's. |
+| Every mark can be seen whole. | The marks' places are in order, inside the row and clear of each other. One is moved aside only if it's up against a neighbor or the row's end. They're narrowed only if they don't fit. | Measuring the row, and finding each time on it. Which of two marks gives way. That a press moves no mark. |
 
-It's also proved that the search finds a chain whenever there is one, that Forward and Rewind aim
-for the thing's very next handover or else the morning's end, and that a running clock never passes
-the time that it's bound for.
+It's also proved that Forward and Rewind aim for the thing's very next handover, or else that end of
+the morning, and that a running clock never passes the time that it's bound for. That it gets there
+is only tested.
 
 ### Where the proofs stop
 
-They reach as far as `Visit`, the one value that holds a tab's day, camera, quest and answer, what
-it has ridden and a lead's goal. The compiler checks what the page may do around it:
+They reach as far as `Visit`, the one value that holds a tab's morning, camera, quest and answer,
+what it has ridden and a lead's goal. The compiler also checks these limits on the page around it:
 
-- Only a page load and `play.next_morning` open a morning, and only the farewell note calls that.
-  `game.reachable_on` may simulate one too, but gives out only a list of things (app.stet).
-- The picture can't read the real clock, random numbers or `play`'s state (stage.stet and
+- Only a page load and "Begin the next morning" open a morning (app.stet).
+- The picture can't read the real clock, random numbers or the state in play.stet (stage.stet and
   package.stet).
-- Only `shelf.add` and `shelf.add_to_log`, which join what they're given to what's there, save
-  anything (app.stet).
+- Only `shelf.add` and `shelf.add_to_log` save or delete anything (app.stet).
 - Nothing shows the kind of toast that can't be taken back (app.stet).
 
-Two things are left to the page tests. One is that the handlers make the right calls: `play` could
-still put back an old copy of its visit, or forget to save. The other is what the views draw, since
-a view could remember something in a var of its own.
+Within those limits, the page could still put back an old copy of its visit, forget to save, or draw
+something that a view remembers by itself. Only the page tests would catch that.
 
-A proof says nothing about a call that panics or never ends, and those about `Visit` assume that the
-simulation and the search for what's reachable return. The simulation is proved to end, and both are
-tested on days 1 to 100 and on random ones.
-The ranges of numbers and indexes are checked at run time wherever they aren't proved. Everything
-else is at most tested, including the market's customs and steering, that hulls keep clear of each
-other, and the rest of the page's layout, controls and charts.
+A proof says nothing about a call that panics or never ends. The simulation is proved to end. That
+it doesn't panic, and that the search for chains returns, are tested on mornings 1 to 100 and on
+random ones. The ranges of numbers and indexes are checked at run time wherever they aren't proved.
+Everything else is at most tested, including the market's customs and steering, and that hulls keep
+clear of each other.
 
 ## The code
 
