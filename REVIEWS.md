@@ -57,3 +57,61 @@ The built page was driven in Chromium alone, with real clicks, keys and emulated
   page announces.
 - Riding all 40 things in one journey of 60 hops earned the seal, and didn't slow the frames. With
   2,190 postcards, the page loaded in a second and the scrapbook opened in about three.
+
+## 2027-01-08, at 025612b
+
+A second review of the same code, which looked where the first didn't. It found two more small bugs,
+and no wrong answer or panic. The two bugs and two questions above are still open.
+
+### Bugs
+
+**1. The clock can read a meeting's time while the page says to go to that time, and offers no hop.**
+
+- Input: morning 1, newly opened, with ordinary motion. Press Forward, and let it stop at 6:37. Press
+  Rewind, and press Pause as soon as the clock reads 6:19, which is the time in the clue.
+- Right answer: the clock, the clue and the hops agree. The clue says "The plump lime meets the red
+  bowl at 6:19", so if she's stopped on the red bowl at 6:19, she can hop onto the lime.
+- What happened: the clock says 6:19, the controls say "Nothing to hop onto here.", and the hint says
+  "Go to 6:19, to meet the plump lime." It happened in all three tries, with Pause up to 0.2 seconds
+  late. Pressing → on the opening screen, and again half a second later, does the same. Pressing the
+  lit mark gets her there, and the clock reads 6:19 both before and after.
+
+**2. In a high-contrast theme, "Show the way" lights nothing.**
+
+- Input: morning 1, newly opened, with `forced-colors: active` emulated, as a Windows contrast theme
+  sets it. Press W to turn "Show the way" off and on.
+- Right answer: the plump lime's button stands out from the rosy coin's. README.md says that "Show
+  the way" lights up the button to press next.
+- What happened: the controls are the same to the pixel with it on and off, in light and in dark.
+  That also holds when the next step is a mark, or Rewind. The slider's track is invisible too. The
+  written hint still shows, so the game can be played.
+
+### For the owner to decide
+
+- **Should "Found out!" keep clear of the buttons on an upright phone?** After the first answer, it
+  covers the middle of "Next quest" at 412 by 915, and of the only hop's button at 320 by 568. That
+  lasts its five seconds, unless she closes it. On a sideways phone it keeps clear.
+- **Should a large scrapbook open faster on a slow device?** With the processor slowed four times,
+  every opening held the page up: 2 seconds with 30 mornings' postcards, 7 with 100, and 25 with 365.
+  At full speed those took 0.4, 1.5 and 5 seconds.
+- **Should the layout's rules hold with very large text?** With the browser's font size at 24, a
+  window 320 wide scrolls sideways, and the end of the timeline is off the screen. At 667 by 375 the
+  question was twice not wholly in sight, and at 860 by 520 the lit hop was twice wider than its row.
+  A font size of 20 was fine.
+
+### Also tried, and found right
+
+The built page was driven in Chromium alone. Phones and their touches were emulated.
+
+- 3,000 steps of hints and stray hops, in 15 windows from 320 by 568 to 3440 by 1440, with sizes on
+  both sides of the layout's changes. No bubble or hop in the picture was cut off, no marks
+  overlapped, nothing scrolled sideways, and wide windows showed all that README.md lists.
+- A whole morning with ordinary motion and real clicks, which gave six postcards by the fewest hops.
+- An early build (a8c8a78) and this one, playing in two tabs on one scrapbook. No postcard was lost.
+- Leaving with the clock running, playing on in another tab, and coming back by the Back button.
+- Enter held down on a hop and on "Finish the morning", and double taps where "Begin the next
+  morning" takes that button's place. None acted twice.
+- Turning a phone with the notes open, the scrapbook at 320 wide, and a mark's tooltip across a hop.
+- Two of README.md's limits, which are as it says. Two tabs that answered in the same instant lost
+  one of the two postcards, and 10 milliseconds apart they never did, in ten tries each. With both
+  copies of the scrapbook damaged, the page began again on morning 1, with no message.
