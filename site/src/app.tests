@@ -1,6 +1,6 @@
 // These tests ride through the first morning. In it, Mae Noi serves Heng the red bowl at 6:19. Its
 // lime came from Fon at 6:03, by way of Auntie Dao at 6:15.
-import test_tabs { BrowserTab, css, role, wait }
+import test_tabs { BrowserTab, becomes_true, css, role, wait }
 import ./cast { Person }
 import ./things { Thing }
 import ./visitor { go_to, open_market, open_without_motion, ride, shown }
@@ -63,6 +63,33 @@ test "Pause, the slider and a hop each stop the clock" {
   stopped_at = shown(tab, ".clock")
   wait(3s)
   expect shown(tab, ".clock") == stopped_at and tab.is_visible("Forward")
+}
+
+test "a rewind that's stopped as the clock reaches the clue's time offers the clue's hop" {
+  set_time_limit(120s)
+  tab = open_market()
+  ride(tab, "Forward")
+  tab.click("Rewind")
+  expect becomes_true(30s, () => shown(tab, ".clock") == "6:19")
+  tab.click(each("Pause", "Field notes (1 of 40)"))
+  if tab.count(css("dialog")) == 1 { tab.click("Close") }
+  wait(1s)
+  expect shown(tab, ".clock, .hop, .hint")
+    == "6:19 | plump lime | rosy coin | Hop onto the plump lime."
+}
+
+test "a clock that's paused as soon as a hop is offered reads that meeting's time" {
+  set_time_limit(120s)
+  tab = open_market()
+  tab.click("Forward")
+  expect becomes_true(30s, () => tab.is_visible("Hop onto the fish rumor"))
+  tab.click("Pause")
+  wait(1s)
+  expect shown(tab, ".clock") == "6:37" and tab.is_visible("Hop onto the fish rumor")
+  for time in ["6:36", "6:38"] {
+    go_to(tab, time)
+    expect shown(tab, ".clock, .hops") == "{time} | Nothing to hop onto here."
+  }
 }
 
 test "Rewind turns a running clock round" {
