@@ -92,6 +92,26 @@ test "a clock that's paused as soon as a hop is offered reads that meeting's tim
   }
 }
 
+// She could pause in any of these frames.
+test "in every frame of a run through a meeting, the clock, the slider and the hops agree" {
+  set_time_limit(120s)
+  tab = open_market()
+  tab.set_frame_rate(30)
+  (from, button) = each(("6:18", "Forward"), ("6:20", "Rewind"))
+  go_to(tab, from)
+  for _ in 0..2 {
+    tab.click(button)
+    for _ in 0..25 {
+      wait(33ms)
+      reading = shown(tab, ".clock")
+      expect tab.count(css(".hop")) == if reading == "6:19" { 2 } else { 0 }
+      expect tab.value("Time") == "{reading.strip_prefix("6:") else panic("it ran too far")}000"
+    }
+
+    expect (shown(tab, ".clock") == "6:19") != tab.is_visible("Pause")
+  }
+}
+
 test "Rewind turns a running clock round" {
   tab = open_market()
   tab.click("Forward")

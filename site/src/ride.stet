@@ -59,6 +59,14 @@ pub proof fn can_hop_at_every_meeting(ride: Ride, beat: Beat, other: Thing) {
   claim ride.is_meeting(other) == ride.morning.meet(beat, ride.thing, other)
 }
 
+// Wherever the clock stands, it reads a meeting's time just when she can hop at that meeting.
+pub proof fn clock_agrees_with_the_hops(ride: Ride, beat: Beat, other: Thing) {
+  require ride.morning.meet(beat, ride.thing, other)
+
+  spec can_hop = ride.handover() == beat and ride.is_meeting(other)
+  claim (clock.label(ride.time) == clock.label(middle_of(beat))) == can_hop
+}
+
 // Returns false, and stays put, unless the two things are meeting at this moment.
 pub fn Ride.hop(edit self, onto: Thing) -> Bool {
   claim result == old @is_meeting(onto)
