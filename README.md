@@ -62,6 +62,8 @@ It's written in Stet, whose pages are experimental, and it has been tried only i
 
 ## What the page shows
 
+- **The clock** reads a meeting's time just when that meeting's hops are offered, however it came to
+  stop. The slider stands at the minute that the clock reads.
 - **Marks** run left to right in order of time, and none covers another, in any window from 320
   wide. Each has a stem to its time. A mark with room stays right above its time, and gives way only
   if the crowd beside it has nowhere else to go. If the row can't hold them all, they get narrower.
@@ -109,6 +111,7 @@ has what else is only tested.
 | The quests don't run out early. | A new quest is on a question that has no postcard that morning. One is set whenever a chain leads to another thing that suits such a question. The game knows when one is about your own thing, and has to wait for a hop. | Which things suit a question, and which is preferred. That mornings 1 to 100 have all six in order, with or without reloads, if you follow the hints. |
 | A morning asks about one rumor twice only when no other could be asked about. | A new quest is about a thing that already has a postcard that morning only if no other thing could be asked about from where you are. That holds after a reload too. | That merely riding a rumor doesn't rule it out. That morning 714, where only one rumor suits, still gives six postcards. |
 | The camera hops only at a meeting. | A hop succeeds just when the two things are meeting, and they're then in one boat or in two that touch. Every meeting allows a hop. Moving the clock and setting a quest leave you on your thing. | How long a meeting lasts. That your journey and its postcard have every hop. |
+| The clock reads a meeting's time just when you can hop there. | That holds at every instant, for each meeting of your thing. | That the slider agrees with the clock. |
 | The scrapbook only grows. | Pasting a postcard or beginning a morning keeps every earlier postcard, and never turns the scrapbook back to an earlier morning. Joining two copies gives a postcard for each question that either has answered, and no others. | That a save joins the new copy to the old. |
 | The notes have every meeting of each ridden thing, and no other. | A tab counts a thing as ridden just when you've been on it since that tab opened the morning. A thing's noted meetings are exactly those that a ridden thing is at, in order of time. A thing is seen just when it isn't ridden, and meets one that is. It counts as reachable just when a chain leads to it from the first bowl. | Adding what was ridden before a reload, in another tab or in a postcard's journey. The two numbers on the button. That the notes make no difference to a quest. |
 | The notes never shrink, and a seal is for good. | Riding more keeps every noted meeting. Adding to the notes removes no ridden thing and no seal, and leaves the other mornings alone. A morning is sealed just when its notes have every thing on its list of reachable ones. | That the right things, and the right list, go into the notes. Notes that can't be read are lost, as "Limits" says. |

@@ -20,8 +20,19 @@ pub const clasp = ticks_per_beat / 5
 
 pub fn hands_are_joined(time: Time) -> Bool { (time - middle_of(beat_at(time))).abs() <= clasp }
 
+// The whole minute that the clock shows. A beat's middle shows for just as long as hands are
+// joined, and its start or its end for the rest of it.
+pub fn reading(time: Time) -> Time {
+  // So a whole minute, such as a meeting's time, reads as itself.
+  claim result % ticks_per_minute == 0 and (result - time).abs() < ticks_per_minute
+
+  middle = middle_of(beat_at(time))
+  if hands_are_joined(time) { return middle }
+  if time < middle { middle - ticks_per_beat / 2 } else { middle + ticks_per_beat / 2 }
+}
+
 pub fn label(time: Time) -> Text {
-  minutes = time / ticks_per_minute
+  minutes = reading(time) / ticks_per_minute
   "{opening_hour + minutes / 60}:{(minutes % 60).zero_pad(2)}"
 }
 

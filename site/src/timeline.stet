@@ -56,7 +56,7 @@ pub view Timeline() {
       min="0"
       max={clock.closing}
       step={clock.ticks_per_minute}
-      value={play.camera.time}
+      value={clock.reading(play.camera.time)}
       on.pointerdown={play.pause()}
       on.keydown.left={event.stop_propagation()}
       on.keydown.right={event.stop_propagation()}
