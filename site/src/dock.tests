@@ -4,7 +4,9 @@ import ./cast { Person }
 import ./game { first_noodles }
 import ./player { book_after }
 import ./things { Thing }
-import ./visitor { ask_for_a_lead, go_to, hop_at, open_in_window, press_middle, shown, travel_to }
+import ./visitor {
+  ask_for_a_lead, follow_the_hints, go_to, hop_at, open_in_window, press_middle, shown, travel_to,
+}
 
 with test_tabs
 
@@ -169,4 +171,30 @@ test "on a phone, a meeting that's tapped in the notes leaves the picture in sig
     expect_in_sight(tab, ".stage, .clock, .halo", width, height)
     if width == 667 { expect_ready_to_play(tab, width, height) }
   }
+}
+
+const controls = "button:not(.toast *), .timeline"
+
+test "on an upright phone, the first answer's message is in sight, and covers no control" {
+  set_time_limit(120s)
+  (width, height) = each((412, 915), (390, 844), (320, 568))
+  tab = open_in_window(book_after(1, 0), width, height)
+  follow_the_hints(tab)
+  expect tab.is_visible("Found out! Fon grew the plump lime.")
+  expect_inside(tab, ".toast", BoundingBox {
+    x: 0.0,
+    y: 0.0,
+    width: F64(width),
+    height: F64(height),
+  })
+
+  message = tab.bounding_box(css(".toast"))
+  for box in tab.bounding_boxes(css(controls)) { expect not box.overlaps(message) }
+  if height < 915 { return }
+
+  next = tab.bounding_box("Next quest")
+  expect next.y + next.height / 2.0 < F64(height)
+  tab.finger_down("Next quest", next.width / 2.0, next.height / 2.0)
+  tab.finger_up()
+  expect shown(tab, ".quest .eyebrow") == "Morning 1 · Quest 2 of 6"
 }
