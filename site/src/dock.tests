@@ -1,5 +1,6 @@
-// In a window that's wider than tall, all that it takes to play is in sight at once.
-import test_tabs { BoundingBox, BrowserTab, css }
+// In a window that's wider than tall, all that it takes to play is in sight at once. In any window,
+// no message is in its way.
+import test_tabs { BoundingBox, BrowserTab, css, wait }
 import ./cast { Person }
 import ./game { first_noodles }
 import ./player { book_after }
@@ -19,13 +20,7 @@ fn expect_inside(tab: BrowserTab, selector: Str, frame: BoundingBox) {
 
 // Each match is in the window, isn't cut off by a box that it's in, and has no message over it.
 fn expect_in_sight(tab: BrowserTab, selector: Str, width: Int, height: Int) {
-  expect_inside(tab, selector, BoundingBox {
-    x: 0.0,
-    y: 0.0,
-    width: F64(width),
-    height: F64(height),
-  })
-
+  expect_inside(tab, selector, window_box(width, height))
   for frame in [".stage", ".stage > svg", ".hops", ".notebook"] {
     framed = "{frame} :is({selector})"
     if tab.count(css(framed)) > 0 { expect_inside(tab, framed, tab.bounding_box(css(frame))) }
@@ -173,7 +168,27 @@ test "on a phone, a meeting that's tapped in the notes leaves the picture in sig
   }
 }
 
-const controls = "button:not(.toast *), .timeline"
+fn window_box(width: Int, height: Int) -> BoundingBox {
+  BoundingBox { x: 0.0, y: 0.0, width: F64(width), height: F64(height) }
+}
+
+// The whole message is in sight. If the whole picture is too, the message covers nothing that can
+// be pressed.
+fn expect_message_out_of_the_way(tab: BrowserTab, width: Int, height: Int) {
+  message = tab.bounding_box(css(".toast"))
+  expect_inside(tab, ".toast", window_box(width, height))
+  expect_inside(tab, ".toast", tab.bounding_box(css(".toasts")))
+  expect_inside(tab, ".toast > *", message)
+
+  picture = tab.bounding_box(css(".stage"))
+  if picture.y < 0.0 or picture.y + picture.height > F64(height) { return }
+  for box in tab.bounding_boxes(css("button:not(.toast *, .notebook *), .timeline, .target")) {
+    expect not box.overlaps(message)
+  }
+
+  // She can scroll any of the column's buttons to any place in it.
+  expect not tab.bounding_box(css(".notebook")).overlaps(message)
+}
 
 test "on an upright phone, the first answer's message is in sight, and covers no control" {
   set_time_limit(120s)
@@ -181,15 +196,12 @@ test "on an upright phone, the first answer's message is in sight, and covers no
   tab = open_in_window(book_after(1, 0), width, height)
   follow_the_hints(tab)
   expect tab.is_visible("Found out! Fon grew the plump lime.")
-  expect_inside(tab, ".toast", BoundingBox {
-    x: 0.0,
-    y: 0.0,
-    width: F64(width),
-    height: F64(height),
-  })
-
+  expect_inside(tab, ".toast", window_box(width, height))
   message = tab.bounding_box(css(".toast"))
-  for box in tab.bounding_boxes(css(controls)) { expect not box.overlaps(message) }
+  for box in tab.bounding_boxes(css("button:not(.toast *), .timeline")) {
+    expect not box.overlaps(message)
+  }
+
   if height < 915 { return }
 
   next = tab.bounding_box("Next quest")
@@ -197,4 +209,43 @@ test "on an upright phone, the first answer's message is in sight, and covers no
   tab.finger_down("Next quest", next.width / 2.0, next.height / 2.0)
   tab.finger_up()
   expect shown(tab, ".quest .eyebrow") == "Morning 1 · Quest 2 of 6"
+}
+
+const other_windows = [
+  (1280, 800), (667, 300), (320, 568), (320, 320), (412, 915), (568, 320), (666, 375), (667, 667),
+  (768, 1024), (2160, 3840),
+]
+
+// The sixth answer of morning 1 has the longest rumor in it.
+test "in any window, however it's scrolled, a short or a long message is out of the way" {
+  set_time_limit(240s)
+  tab = open_in_window(book_after(1, each(0, 5)), 1280, each(800, 400))
+  follow_the_hints(tab)
+  for (width, height) in windows[..] + other_windows {
+    tab.resize(width, height)
+    tab.scroll_by(css(".stage"), 0.0, -5000.0)
+    expect_message_out_of_the_way(tab, width, height)
+
+    // This is as far as it goes with the whole picture in sight.
+    tab.scroll_by(css(".stage"), 0.0, tab.bounding_box(css(".stage")).y.floor())
+    expect_message_out_of_the_way(tab, width, height)
+    tab.scroll_by(css(".stage"), 0.0, 5000.0)
+    expect_message_out_of_the_way(tab, width, height)
+  }
+}
+
+test "no button moves when the message goes, and it covers no dialog's Close" {
+  set_time_limit(120s)
+  (width, height) = each((320, 568), (667, 375), (859, 600), (1280, 800))
+  tab = open_in_window(book_after(1, 5), width, height)
+  follow_the_hints(tab)
+  for key in ["n", "?"] {
+    tab.press(key)
+    expect not tab.bounding_box("Close").overlaps(tab.bounding_box(css(".toast")))
+    tab.press("escape")
+  }
+
+  before = tab.bounding_boxes(css("button:not(.toast *)"))
+  wait(5s)
+  expect tab.count(css(".toast")) == 0 and tab.bounding_boxes(css("button")) == before
 }
