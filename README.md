@@ -74,7 +74,9 @@ It's written in Stet, whose pages are experimental, and it has been tried only i
   going to a meeting. A lead shows above the question. In an upright or narrower window, the parts
   are stacked.
 - **"Found out!"** shows for the newest answer only. It goes after five seconds, or when you go on
-  to the next quest or finish the morning.
+  to the next quest or finish the morning. It stays at the top of the window, where the title is,
+  however the page is scrolled. In any window from 320 wide, while the whole picture is in sight, it
+  covers no button, no hop in the picture and none of the timeline.
 - **Every bubble** has its speaker's name, and **every coin** has its own outline and emblem.
 
 ## Limits

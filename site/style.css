@@ -15,12 +15,13 @@
 }
 
 .market {
+  --column: 340px;
   display: grid;
   grid-template:
     "stage masthead" auto
     "stage notebook" minmax(0, 1fr)
     "dock notebook" auto
-    / minmax(0, 1fr) 340px;
+    / minmax(0, 1fr) var(--column);
   height: 100dvh;
   min-height: 280px;
   background: var(--kraft);
@@ -42,6 +43,7 @@ h3 {
 }
 
 .masthead p {
+  flex-basis: 100%;
   margin: 2px 0 0;
   color: var(--faded-ink);
   font-size: 0.875rem;
@@ -96,6 +98,23 @@ h3 {
   pointer-events: none;
 }
 
+/* "Found out!" lies over the title, short of the help button. While the whole picture is in sight,
+   nothing there can be pressed. An open dialog has it at the bottom instead, away from Close. */
+.toasts:not(dialog *) {
+  --help-button: 60px;
+  --toasts-inset: 4px var(--help-button) auto auto;
+  width: calc(var(--column) - var(--help-button) - 4px);
+}
+
+.toast {
+  gap: 2px;
+  min-height: 56px;
+  margin: 0;
+  padding: 4px 2px 4px 8px;
+  font-size: 0.875rem;
+  line-height: 1.2;
+}
+
 /* "Found out!" has a blank button only so that it can be taken back (see `play.announce`). */
 .toast button:empty {
   display: none;
@@ -111,7 +130,6 @@ h3 {
 @media (orientation: landscape) and (width >= 667px) and ((width < 860px) or (height < 520px)) {
   .market {
     --column: 240px;
-    grid-template-columns: minmax(0, 1fr) var(--column);
   }
 
   .masthead {
@@ -127,22 +145,24 @@ h3 {
     display: none;
   }
 
-  /* A message stays in the column, clear of the picture and the controls. */
-  .toasts {
-    --toasts-inset: auto 4px 4px auto;
-    width: calc(var(--column) - 8px);
+  /* This is room for five lines of "Found out!". It's kept for as long as the answer shows, so
+     that no button moves when the message goes. */
+  .market:has(.solved) .masthead {
+    min-height: 5.5rem;
+  }
+
+  .toasts:not(dialog *) {
+    --help-button: 50px;
   }
 
   .toast {
-    gap: 6px;
-    padding: 6px 8px;
-    font-size: 0.8rem;
-    line-height: 1.2;
+    font-size: 0.75rem;
   }
 }
 
 @media (width < 667px) or (orientation: portrait) {
   .market {
+    --column: 100%;
     grid-template: "masthead" auto "stage" max(36svh, 45vw, 250px) "dock" auto "notebook" 1fr / minmax(0, 1fr);
     height: auto;
     min-height: 100dvh;

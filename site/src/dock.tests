@@ -221,6 +221,9 @@ test "in any window, however it's scrolled, a short or a long message is out of 
   set_time_limit(240s)
   tab = open_in_window(book_after(1, each(0, 5)), 1280, each(800, 400))
   follow_the_hints(tab)
+
+  // Once a key has been pressed, the message makes room for its own key, and so is at its tallest.
+  tab.press("h")
   for (width, height) in windows[..] + other_windows {
     tab.resize(width, height)
     tab.scroll_by(css(".stage"), 0.0, -5000.0)
@@ -239,6 +242,9 @@ test "no button moves when the message goes, and it covers no dialog's Close" {
   (width, height) = each((320, 568), (667, 375), (859, 600), (1280, 800))
   tab = open_in_window(book_after(1, 5), width, height)
   follow_the_hints(tab)
+
+  // The message would wait for as long as the pointer rested on it.
+  tab.hover(css(".clock"))
   for key in ["n", "?"] {
     tab.press(key)
     expect not tab.bounding_box("Close").overlaps(tab.bounding_box(css(".toast")))
