@@ -204,3 +204,16 @@ test "no two coins have the same outline, or the same emblem" {
     expect Set.of(drawn).size == 12
   }
 }
+
+test "a cook who serves a garnish says the bowl's line, and it's the customer who pays" {
+  (time, garnish, served, coin, paid) = each(
+    ("6:19", "plump lime", "Careful, it's hot!", "rosy coin", "Heng | Keep the change."),
+    ("7:03", "dried chili", "Slurp as loud as you like.", "gold coin", "Fon | Daylight robbery!"),
+  )
+  tab = open_without_motion()
+  hop_at(tab, time, garnish)
+  expect shown(tab, ".speech text") == "Mae Noi | {served}"
+  wait(1s)
+  tab.click("Hop onto the {coin}")
+  expect shown(tab, ".speech text") == paid
+}
