@@ -12,6 +12,10 @@ pub fn whereabouts(ride: Ride) -> Text {
 
 // What the giver says, if the thing is changing hands.
 pub fn speech(ride: Ride) -> Text? {
+  // A payer's line is said just when it's a coin that's being handed over.
+  claim (result is some(line) and on_paying.has(line))
+    == (ride.thing.kind == :coin and ride.handover() is not none)
+
   beat = try ride.handover()
   earlier = ride.morning.handovers(ride.thing).count(other => other < beat)
   if rumors.wording(ride.thing, earlier + 1) is some(rumor) { return rumor }
