@@ -77,7 +77,9 @@ It's written in Stet, whose pages are experimental, and it has been tried only i
   to the next quest or finish the morning. It stays at the top of the window, where the title is,
   however the page is scrolled. In any window from 320 wide, while the whole picture is in sight, it
   covers no button, no hop in the picture and none of the timeline.
-- **Every bubble** has its speaker's name, and **every coin** has its own outline and emblem.
+- **Every bubble** has its speaker's name. A garnish that's served with a bowl has that bowl's
+  speaker and line, and only someone who's handing over a coin says a payer's line.
+- **Every coin** has its own outline and emblem.
 
 ## Limits
 
@@ -119,6 +121,7 @@ has what else is only tested.
 | The notes never shrink, and a seal is for good. | Riding more keeps every noted meeting. Adding to the notes removes no ridden thing and no seal, and leaves the other mornings alone. A morning is sealed just when its notes have every thing on its list of reachable ones. | That the right things, and the right list, go into the notes. Notes that can't be read are lost, as "Limits" says. |
 | A lead uses only noted meetings, and arrives within the hops that it says. | A way is found whenever the notes hold one, and it's a shortest one by noted meetings. Its first hop can be made, and leaves a way that's a hop shorter. A stray hop still leaves a way. Asking for a lead moves nothing. Moving the clock doesn't end it, but arriving or another quest does. | That the way starts from your thing. That Stop and "Show the way" end a lead. |
 | Going to a meeting arrives at it, and never changes the morning or the quest. | If any chain leads to the thing, you end up on it at that meeting's time. If none does, or you're already there, nothing moves. The morning and the quest are the same, nothing ridden is forgotten, and no answer is lost or given twice. A lead goes on unless you end up on its thing. If the notes hold a way, the planned hops are the fewest by noted meetings. | That the journey gains just those hops, and where each is made. That the clock stops, "Show the way" stays as it was, and the picture is in sight and matches the timeline's. |
+| Only a payer says a payer's line. | The bubble has one of the payer's lines just when your thing is a coin that's changing hands. | That the speaker is the one who hands it over. That a served garnish has its bowl's line. |
 | Every mark can be seen whole. | The marks' places are in order, inside the row and clear of each other. One is moved aside only if it's up against a neighbor or the row's end. They're narrowed only if they don't fit. | Measuring the row, and finding each time on it. Which of two marks gives way. That a press moves no mark. |
 
 It's also proved that Forward and Rewind aim for the thing's very next handover, or else that end of

@@ -19,10 +19,11 @@ pub fn speech(ride: Ride) -> Text? {
   beat = try ride.handover()
   earlier = ride.morning.handovers(ride.thing).count(other => other < beat)
   if rumors.wording(ride.thing, earlier + 1) is some(rumor) { return rumor }
-  lines = if deals.next_deal(ride.thing.kind, earlier) is some(deal) {
-    patter(deal)
-  } else {
-    on_paying
+  lines = match deals.next_deal(ride.thing.kind, earlier) {
+    some(deal) => patter(deal)
+    none if ride.thing.kind == :coin => on_paying
+    // All else that changes hands with no deal of its own is the garnish in a bowl.
+    none => patter(:serve)
   }
 
   lines[beat % lines.size]
