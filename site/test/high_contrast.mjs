@@ -21,12 +21,12 @@ function contrast(one, other) {
 
 // The share of a part's pixels that contrast with the page, which is how filled in it looks.
 async function ink(tab, selector) {
-  const [page] = await tab.pixels(".masthead");
+  tab.background ??= (await tab.pixels(".masthead"))[0];
   const pixels = await tab.pixels(selector);
-  return pixels.filter(pixel => contrast(pixel, page)).length / pixels.length;
+  return pixels.filter(pixel => contrast(pixel, tab.background)).length / pixels.length;
 }
 
-async function theTicketsCase(tab) {
+async function theOpeningScreen(tab) {
   assert.ok((await ink(tab, lime)) > 2 * (await ink(tab, coin)), "the lime's button stands out");
   assert.ok((await ink(tab, ".timeline input")) > 0.15, "the timeline's track shows");
   await tab.press("w");
@@ -39,6 +39,60 @@ async function theTicketsCase(tab) {
   }
 }
 
+// Compares the lit button with how it looks once `putOut` has run, with the focus and without.
+// Returns the button's name.
+async function checkLitButton(tab, putOut) {
+  const button = "[data-watched]";
+  const name = await tab.run(() => {
+    document.querySelector("[data-watched]")?.removeAttribute("data-watched");
+    const lit = document.querySelector(".hinted");
+    lit.setAttribute("data-watched", "");
+    document.activeElement.blur();
+    return lit.ariaLabel ?? lit.textContent;
+  });
+  const focus = () => tab.run(() => document.querySelector("[data-watched]").focus());
+
+  const [lit, before] = [await ink(tab, button), await tab.pixels(button, 8)];
+  await focus();
+  const changed = (await tab.pixels(button, 8)).filter((pixel, n) => contrast(pixel, before[n]));
+  assert.ok(changed.length > 100, `"${name}" can still show the focus`);
+
+  await putOut();
+  await tab.run(() => document.activeElement.blur());
+  assert.ok(lit - (await ink(tab, button)) > 0.2, `"${name}" stands out when it's lit`);
+  await focus();
+  assert.ok(lit - (await ink(tab, button)) > 0.2, `"${name}" doesn't just look focused`);
+  return name;
+}
+
+async function everyStepOfTwoQuests(tab) {
+  const names = [];
+  await tab.slideTo(30);
+  await tab.press("w");
+  for (const _ of [1, 2]) {
+    while (await tab.run(() => !document.querySelector(".solved"))) {
+      await tab.press("w");
+      names.push(await checkLitButton(tab, () => tab.press("w")));
+      await tab.click("[data-watched]");
+    }
+    await tab.click(".quest button");
+  }
+
+  for (const kind of ["Hop onto", "Go to", "Rewind", "Forward"]) {
+    assert.ok(names.some(name => name.startsWith(kind)), `a "${kind}" button was tried`);
+  }
+}
+
+async function everyStepOfALead(tab) {
+  for (const step of ["Go to 6:37", "Hop onto the fish rumor"]) {
+    await tab.press("n");
+    await tab.click(".entry [value=fish_rumor]");
+    await tab.click(".distance button");
+    assert.equal(await checkLitButton(tab, () => tab.click(".lead button")), step);
+    await tab.click("[data-watched]");
+  }
+}
+
 await inChromium(async open => {
   for (const scheme of ["light", "dark"]) {
     console.log(`forced colors, ${scheme}`);
@@ -47,6 +101,8 @@ await inChromium(async open => {
       "prefers-color-scheme": scheme,
       "prefers-reduced-motion": "reduce",
     };
-    await theTicketsCase(await open(media));
+    for (const test of [everyStepOfTwoQuests, everyStepOfALead, theOpeningScreen]) {
+      await test(await open(media));
+    }
   }
 });

@@ -34,6 +34,15 @@ function connect(browser) {
     });
 }
 
+// This runs in the page. Its answer is JSON, which is much quicker to send than an array.
+async function decodePng(base64) {
+  const picture = await createImageBitmap(new Blob([Uint8Array.from(atob(base64), c => c.charCodeAt(0))]));
+  const canvas = new OffscreenCanvas(picture.width, picture.height).getContext("2d");
+  canvas.drawImage(picture, 0, 0);
+  const { data } = canvas.getImageData(0, 0, picture.width, picture.height);
+  return JSON.stringify(Array.from({ length: data.length / 4 }, (_, n) => [...data.slice(4 * n, 4 * n + 3)]));
+}
+
 // Opens the page at 1280 by 800, with nothing saved, and with these media features.
 async function openTab(send, address, media) {
   const context = await send("Target.createBrowserContext");
@@ -67,6 +76,7 @@ async function openTab(send, address, media) {
       for (const type of ["keyDown", "keyUp"]) await call("Input.dispatchKeyEvent", { type, key });
       await run(() => {});
     },
+    click: selector => run(selector => document.querySelector(selector).click(), selector),
     slideTo: minutes =>
       run(minutes => {
         const slider = document.querySelector(".timeline input");
@@ -76,15 +86,11 @@ async function openTab(send, address, media) {
 
     // The red, green and blue of each pixel on the screen, in a part's box and a margin around it.
     async pixels(selector, margin = 0) {
-      const { data } = await call("Page.captureScreenshot");
-      return run(async (selector, margin, png) => {
-        const { x, y, width, height } = document.querySelector(selector).getBoundingClientRect();
-        const screen = new OffscreenCanvas(innerWidth, innerHeight).getContext("2d");
-        const file = new Blob([Uint8Array.from(atob(png), c => c.charCodeAt(0))]);
-        screen.drawImage(await createImageBitmap(file), 0, 0);
-        const { data } = screen.getImageData(x - margin, y - margin, width + 2 * margin, height + 2 * margin);
-        return Array.from({ length: data.length / 4 }, (_, n) => [...data.slice(4 * n, 4 * n + 3)]);
-      }, selector, margin, data);
+      const box = await run(part => document.querySelector(part).getBoundingClientRect().toJSON(), selector);
+      const [x, y] = [box.x - margin, box.y - margin];
+      const clip = { x, y, width: box.width + 2 * margin, height: box.height + 2 * margin, scale: 1 };
+      const { data } = await call("Page.captureScreenshot", { clip });
+      return JSON.parse(await run(decodePng, data));
     },
   };
 }
