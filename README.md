@@ -26,7 +26,7 @@ It's written in Stet, whose pages are experimental, and it has been tried only i
 
     stet run --watch    # serves the page
     stet prove          # proves the claims
-    stet test           # runs the tests
+    stet test --scripts # runs the tests
     stet release        # writes the site to site/dist
 
 ## Field notes
@@ -77,6 +77,8 @@ It's written in Stet, whose pages are experimental, and it has been tried only i
   to the next quest or finish the morning. It stays at the top of the window, where the title is,
   however the page is scrolled. In any window from 320 wide, while the whole picture is in sight, it
   covers no button, no hop in the picture and none of the timeline.
+- **In a high-contrast theme,** the lit button is filled with the theme's highlight color, where the
+  focus is only an outline. The timeline's track has the color of text.
 - **Every bubble** has its speaker's name. A garnish that's served with a bowl has that bowl's
   speaker and line, and only someone who's handing over a coin says a payer's line.
 - **Every coin** has its own outline and emblem.
@@ -161,7 +163,8 @@ It's all in site/src.
 | The views | `app`, `stage`, `dock`, `timeline`, `notebook`, `quest_note`, `chart`, `album`, `field_notes`, `help`, `keys`, `leaflet` and art/ |
 
 The tests name events of several mornings, so a change to the simulation means updating them. The
-timeline measures its row, so the page tests all need Chromium.
+timeline measures its row, so the page tests all need Chromium. They can't force colors, so
+site/test/high_contrast.mjs drives Chromium itself, and reads the screen's pixels.
 
 The page uses Stet's look, icons, dialog, toasts, tooltips and shortcuts. It leaves out
 extra/zoomable, since a picture that could be panned would free the camera from its thing. The

@@ -86,6 +86,21 @@ h3 {
   }
 }
 
+/* A contrast theme drops shadows and fills. The lit button is a solid patch of the theme's own
+   highlight, where the focus is only a line. That has to outrank each part's own colors. */
+@media (forced-colors: active) {
+  .market .hinted {
+    forced-color-adjust: none;
+    border-color: Highlight !important;
+    outline-color: CanvasText;
+    outline-offset: 5px;
+    background: Highlight !important;
+    color: HighlightText;
+    box-shadow: 0 0 0 4px Highlight;
+    animation: none;
+  }
+}
+
 @media (prefers-reduced-motion: reduce) {
   .market * {
     animation: none !important;

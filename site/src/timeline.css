@@ -101,6 +101,23 @@ input::-moz-range-thumb {
   background: var(--gold);
 }
 
+/* A contrast theme would drop the gradient, which is all that draws the track. */
+@media (forced-colors: active) {
+  input {
+    forced-color-adjust: none;
+    outline-color: CanvasText;
+    background-image: linear-gradient(CanvasText, CanvasText);
+  }
+
+  input::-webkit-slider-thumb {
+    forced-color-adjust: auto;
+  }
+
+  input::-moz-range-thumb {
+    forced-color-adjust: auto;
+  }
+}
+
 .hours {
   display: flex;
   justify-content: space-between;
