@@ -1,9 +1,11 @@
 // Rewinding has to show the very same morning, so these tests compare the whole picture.
 import test_tabs { BoundingBox, BrowserTab, css, wait }
+import ./game { first_noodles }
 import ./player { book_after }
 import ./things { Thing }
 import ./visitor {
-  go_to, go_to_meeting, hop_at, open_market, open_with, open_without_motion, shown,
+  go_to, go_to_meeting, hop_at, open_in_window, open_market, open_with, open_without_motion, shown,
+  travel_to,
 }
 
 with test_tabs
@@ -216,4 +218,41 @@ test "a cook who serves a garnish says the bowl's line, and it's the customer wh
   wait(1s)
   tab.click("Hop onto the {coin}")
   expect shown(tab, ".speech text") == paid
+}
+
+// Clicks whatever is in front at the middle of the thing's ring, and expects to be riding it.
+fn hop_by_the_ring(tab: BrowserTab, thing: Thing) {
+  // A second click that came at once could be taken for half of a double click.
+  wait(1s)
+  stage = tab.bounding_box(css(".stage"))
+  ring = tab.bounding_box(css("[data-thing={thing.name}] .target"))
+  (x, y) = (ring.x + ring.width / 2.0, ring.y + ring.height / 2.0)
+  tab.point_at(css(".stage"), x - stage.x, y - stage.y)
+  tab.pointer_down()
+  tab.pointer_up()
+  expect shown(tab, ".riding h2") == "Riding the {thing.title}"
+}
+
+test "two rumors from the next lane don't cover the red bowl's meeting on morning 15" {
+  tab = open_in_window(book_after(15, 0), 1280, 800)
+  hop_at(tab, "7:39", "brass coin")
+  hop_at(tab, "7:45", "red bowl")
+  go_to(tab, "8:01")
+  hop_by_the_ring(tab, :plump_lime)
+}
+
+test "each ring takes a click at the crowded meetings of mornings 482 and 696" {
+  set_time_limit(120s)
+  (day, time, ridden, others) = each(
+    (482, "7:33", Thing.red_bowl, [Thing.red_chili, Thing.brass_coin, Thing.foreign_coin].list()),
+    (696, "7:15", Thing.red_chili, [Thing.rusty_coin].list()),
+  )
+  tab = open_in_window(book_after(day, 0), 1280, 800)
+  var camera = first_noodles(day)
+  travel_to(tab, edit camera, ridden)
+  go_to(tab, time)
+  for other in others {
+    hop_by_the_ring(tab, other)
+    hop_by_the_ring(tab, ridden)
+  }
 }
