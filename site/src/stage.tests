@@ -1,7 +1,9 @@
 // Rewinding has to show the very same morning, so these tests compare the whole picture.
 import test_tabs { BoundingBox, BrowserTab, css, wait }
 import ./game { first_noodles }
+import ./morning { Beat, Morning, beats }
 import ./player { book_after }
+import ./scene
 import ./things { Thing }
 import ./visitor {
   go_to, go_to_meeting, hop_at, open_in_window, open_market, open_with, open_without_motion, shown,
@@ -254,5 +256,58 @@ test "each ring takes a click at the crowded meetings of mornings 482 and 696" {
   for other in others {
     hop_by_the_ring(tab, other)
     hop_by_the_ring(tab, ridden)
+  }
+}
+
+// One thing from each meeting that's drawn within a ring's width of another trade.
+fn crowded_meetings(record: Morning) -> List<(Beat, Thing)> {
+  var found = List<(Beat, Thing)>()
+  for beat in 0..beats {
+    time = clock.middle_of(beat)
+    passing = Thing.all.filter(thing => record.changes_hands(beat, thing))
+    for one in passing {
+      is_crowded = passing.any(other => {
+        gap = scene.position(record, one, time) - scene.position(record, other, time)
+        other != one and not record.meet(beat, one, other) and gap.x.hypot(gap.y) < 34.0
+      })
+
+      is_new = not found.any(((known, thing)) => known == beat and record.meet(beat, one, thing))
+      if is_crowded and is_new and not record.met_by(beat, one).is_empty() {
+        found.push((beat, one))
+      }
+    }
+  }
+
+  found
+}
+
+// What comes later in the picture is in front. The halo is the hindmost part of her meeting.
+fn expect_meeting_uncovered(tab: BrowserTab, ridden: Thing) {
+  hers = ":is(.in-reach, [data-thing={ridden.name}])"
+  expect tab.count(css(".halo ~ * {hers}")) == tab.count(css(".hop")) + 1
+  strangers = css(".halo ~ * .thing:not({hers})")
+  if tab.count(strangers) == 0 { return }
+  for box in tab.bounding_boxes(css(".halo, {hers}")) {
+    expect not tab.bounding_boxes(strangers).any(stranger => stranger.overlaps(box))
+  }
+}
+
+// These are all the mornings of the first thousand that have such meetings.
+test "from either of two trades that overlap, hers is in front, and every ring takes a click" {
+  set_time_limit(240s)
+  (day, width, height) =
+    each((15, 1280, 800), (482, 320, 568), (696, 667, 375), (724, 412, 915), (794, 1920, 540))
+  tab = open_in_window(book_after(day, 6), width, height)
+  var camera = first_noodles(day)
+  meetings = crowded_meetings(camera.morning.value)
+  expect not meetings.is_empty()
+  for (beat, first) in meetings {
+    wait(1s)
+    travel_to(tab, edit camera, first)
+    go_to(tab, clock.label(clock.middle_of(beat)))
+    for thing in camera.morning.met_by(beat, first) + [first] {
+      hop_by_the_ring(tab, thing)
+      expect_meeting_uncovered(tab, thing)
+    }
   }
 }
