@@ -17,15 +17,25 @@ pub data Prop { key thing: Thing, at: Point, is_full: Bool }
 // Both are positive toward the right.
 pub data Boat { key person: Person, at: Point, reach: F64, pace: F64, cargo: List<Prop> }
 
-// The boats are in order from far to near. `passing` has the things that change hands in this beat.
-pub data Scene { boats: List<Boat>, passing: List<Prop>, focus: Point, zoom: F64 }
+// The boats are in order from far to near. Of the things that change hands in this beat, `meeting`
+// has the camera's and those that it meets, and `passing` has the other trades'.
+pub data Scene {
+  boats: List<Boat>,
+  passing: List<Prop>,
+  meeting: List<Prop>,
+  focus: Point,
+  zoom: F64,
+}
 
 pub fn Scene.new(ride: Ride) -> Scene {
   (morning, time) = (ride.morning.value, ride.time)
-  passing = Thing.all.filter(thing => morning.changes_hands(beat_at(time), thing))
+  traded = Thing.all.filter(thing => morning.changes_hands(beat_at(time), thing))
+  meeting = traded.filter(it => it == ride.thing or morning.meet(beat_at(time), ride.thing, it))
+  passing = traded.filter(thing => not meeting.has(thing))
   Scene {
     boats: Person.all.map(person => boat(morning, person, time)).sorted_by(it => it.at.y),
     passing: passing.map(thing => prop(morning, thing, time)),
+    meeting: meeting.map(thing => prop(morning, thing, time)),
     focus: position(morning, ride.thing, time),
     zoom: 1.0 + 0.4 * closeness(ride),
   }

@@ -17,7 +17,7 @@ test "every thing is in the scene exactly once" {
   record = Frozen.of(market.simulate(1))
   for time in 0..=clock.closing by 900 {
     scene = Scene(Ride(record, :red_bowl, time))
-    props = scene.passing + scene.boats.flat_map(it => it.cargo)
+    props = scene.passing + scene.meeting + scene.boats.flat_map(it => it.cargo)
     expect props.map(it => it.thing).sorted_by(it => Int(it)) == Thing.all
   }
 }
@@ -35,7 +35,7 @@ test "a thing is drawn in its holder's boat, or passing over two prows that touc
     }
 
     // A boat is 240 long, and each rocks up and down by 1.5.
-    for passed in scene.passing {
+    for passed in scene.passing + scene.meeting {
       giver = boats.get(record.giver(beat, passed.thing)) else panic("the giver isn't drawn")
       taker = boats.get(record.taker(beat, passed.thing)) else panic("the taker isn't drawn")
       expect (giver.x - taker.x).abs() == 240.0 and (giver.y - taker.y).abs() <= 3.0

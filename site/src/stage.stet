@@ -42,13 +42,16 @@ pub view Stage(ride: Ride, is_gliding: Bool, on.hop: Thing) {
           </g>
           for prop in boat.cargo { <Placed prop={prop}/> }
         }
+        for prop in @seen.passing { <Placed prop={prop}/> }
+
+        // Her own meeting comes last, since a trade in the next lane can be piled up in its place.
         <circle
           class="halo"
           transform="translate({@seen.focus.pair()})"
           r="20"
           class.in-hand={ride.handover() is not none}
         />
-        for prop in @seen.passing {
+        for prop in @seen.meeting {
           // The dock has a button for each hop, which serves the keyboard.
           <g role="presentation" on.click={on.hop(prop.thing)}>
             <Placed prop={prop} is_in_reach={ride.is_meeting(prop.thing)}/>
