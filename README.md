@@ -96,6 +96,9 @@ It's written in Stet, whose pages are experimental, and it has been tried only i
   can be about the same rumor.
 - Seals that an older scrapbook's journeys earned appear a moment after it's first opened, since
   each of its mornings has to be simulated once.
+- A crash can reopen an earlier morning, until a reload brings back the latest.
+- A scrapbook of a hundred mornings takes seconds to open.
+- Very large text can overflow a small window.
 - A morning's last hour may be quiet. On morning 2535, nothing changes hands after 8:11.
 
 ## The rules, and how they're kept
@@ -118,7 +121,7 @@ has what else is only tested.
 | An answer is true, and has to be reached. | It's the person who holds the thing at dawn or at closing time, as the quest asks. It's earned only while you're on the thing, and that person holds it or is handing it over. Pressing a noted meeting can take you through that moment without showing it. | That the question asks about the right end of the morning, so that a gardener grew the garnish and a potter made the bowl. |
 | The quests don't run out early. | A new quest is on a question that has no postcard that morning. One is set whenever a chain leads to another thing that suits such a question. The game knows when one is about your own thing, and has to wait for a hop. | Which things suit a question, and which is preferred. That mornings 1 to 100 have all six in order, with or without reloads, if you follow the hints. |
 | A morning asks about one rumor twice only when no other could be asked about. | A new quest is about a thing that already has a postcard that morning only if no other thing could be asked about from where you are. That holds after a reload too. | That merely riding a rumor doesn't rule it out. That morning 714, where only one rumor suits, still gives six postcards. |
-| The camera hops only at a meeting. | A hop succeeds just when the two things are meeting, and they're then in one boat or in two that touch. Every meeting allows a hop. Moving the clock and setting a quest leave you on your thing. | How long a meeting lasts. That your journey and its postcard have every hop. |
+| The camera hops only at a meeting. | A hop succeeds just when the two things are meeting, and they're then in one boat or in two that touch. Every meeting allows a hop. Moving the clock and setting a quest leave you on your thing. | How long a meeting lasts. That nothing in the picture covers a hop. That your journey and its postcard have every hop. |
 | The clock reads a meeting's time just when you can hop there. | That holds at every instant, for each meeting of your thing. | That the slider agrees with the clock. |
 | The scrapbook only grows. | Pasting a postcard or beginning a morning keeps every earlier postcard, and never turns the scrapbook back to an earlier morning. Joining two copies gives a postcard for each question that either has answered, and no others. | That a save joins the new copy to the old. |
 | The notes have every meeting of each ridden thing, and no other. | A tab counts a thing as ridden just when you've been on it since that tab opened the morning. A thing's noted meetings are exactly those that a ridden thing is at, in order of time. A thing is seen just when it isn't ridden, and meets one that is. It counts as reachable just when a chain leads to it from the first bowl. | Adding what was ridden before a reload, in another tab or in a postcard's journey. The two numbers on the button. That the notes make no difference to a quest. |

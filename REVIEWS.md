@@ -115,3 +115,8 @@ The built page was driven in Chromium alone. Phones and their touches were emula
 - Two of README.md's limits, which are as it says. Two tabs that answered in the same instant lost
   one of the two postcards, and 10 milliseconds apart they never did, in ten tries each. With both
   copies of the scrapbook damaged, the page began again on morning 1, with no message.
+
+## 2027-01-08, since those reviews
+
+All four bugs above are fixed, and "Found out!" now keeps clear of the buttons. The owner wants no
+change for the other four questions, which README.md lists as limits.
