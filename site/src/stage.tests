@@ -292,7 +292,7 @@ fn expect_meeting_uncovered(tab: BrowserTab, ridden: Thing) {
   }
 }
 
-// These are all the mornings of the first thousand that have such meetings.
+// Of the first thousand mornings, a review found such meetings on these five.
 test "from either of two trades that overlap, hers is in front, and every ring takes a click" {
   set_time_limit(240s)
   (day, width, height) =
