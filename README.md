@@ -76,7 +76,8 @@ It's written in Stet, whose pages are experimental, and it has been tried only i
 - **"Found out!"** shows for the newest answer only. It goes after five seconds, or when you go on
   to the next quest or finish the morning. It stays at the top of the window, where the title is,
   however the page is scrolled. In any window from 320 wide, while the whole picture is in sight, it
-  covers no button, no hop in the picture and none of the timeline.
+  covers no button, no hop in the picture and none of the timeline. Over an open dialog, it's at the
+  bottom, clear of Close.
 - **At a meeting,** her thing and those that she can hop onto are in front of everything from other
   trades. A click on the middle of a ring hops onto that ring's thing.
 - **In a high-contrast theme,** the lit button is filled with the theme's highlight color, where the
