@@ -97,6 +97,9 @@ It's written in Stet, whose pages are experimental, and it has been tried only i
   can be about the same rumor.
 - Seals that an older scrapbook's journeys earned appear a moment after it's first opened, since
   each of its mornings has to be simulated once.
+- The clock reads a meeting's time for the whole handover, but an answer comes only at its middle.
+  So if you pause just short of the middle, the clock shows the right time with no answer yet. The
+  next press in that direction only finishes the handover, and the clock's reading doesn't change.
 - A crash can reopen an earlier morning, until a reload brings back the latest.
 - A scrapbook of a hundred mornings takes seconds to open.
 - Very large text can overflow a small window.
