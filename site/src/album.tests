@@ -1,5 +1,7 @@
 import test_tabs { BrowserTab, css }
-import ./visitor { go_to, kill_and_reopen, open_market, shown }
+import ./visitor {
+  answer_the_first_quest, go_to, kill_and_reopen, open_market, open_without_motion, shown,
+}
 
 with test_tabs
 
@@ -74,4 +76,15 @@ test "a postcard outlasts a browser that's killed" {
   trace_the_lime(tab)
   kill_and_reopen(tab)
   expect shown(tab, ".open-scrapbook") == "Scrapbook (1)"
+}
+
+test "a scrapbook that can't be read carries on from its spare, with no message" {
+  tab = open_without_motion()
+  answer_the_first_quest(tab)
+  tab.store(:local, "scrapbook", "soggy")
+  tab.reload()
+  expect shown(tab, ".quest .eyebrow") == "Morning 1 · Quest 2 of 6"
+  expect shown(tab, ".toast, [role=alert]") == ""
+  tab.click("Scrapbook (1)")
+  expect shown(tab, ".postcard .solution") == "Fon grew the plump lime."
 }

@@ -3,7 +3,9 @@ import ./journeys { Strand }
 import ./player { book_after }
 import ./postcards { Postcard }
 import ./scrapbook { Scrapbook }
-import ./visitor { go_to, hop_at, kill_and_reopen, open_with, open_without_motion, shown }
+import ./visitor {
+  answer_the_first_quest, go_to, hop_at, kill_and_reopen, open_with, open_without_motion, shown,
+}
 
 with test_tabs
 
@@ -157,4 +159,18 @@ test "an older scrapbook gets a seal for a past morning whose journeys rode ever
   }
 
   expect seals_in(open_with(older)) == "Rode everything Morning 2"
+}
+
+test "notes that can't be read begin again from the postcards' journeys, with no message" {
+  set_time_limit(120s)
+  tab = open_without_motion()
+  answer_the_first_quest(tab)
+  tab.click("Hop onto the sooty coin")
+  expect count(tab) == "Field notes (3 of 40)"
+
+  tab.store(:unsent, "field notes", "soggy")
+  tab.reload()
+  expect count(tab) == "Field notes (2 of 40)" and tab.is_visible("Scrapbook (1)")
+  expect shown(tab, ".quest .eyebrow") == "Morning 1 · Quest 2 of 6"
+  expect shown(tab, ".toast, [role=alert]") == ""
 }

@@ -105,3 +105,18 @@ test "a lead can be asked for, and stopped, by the keyboard alone" {
   tab.press("escape")
   expect tab.count(css("dialog")) == 0
 }
+
+test "another tab's hop shortens a lead, and moves neither camera nor clock" {
+  set_time_limit(120s)
+  (one, other) = (open_without_motion(), open_without_motion())
+  hop_at(one, "6:19", "rosy coin")
+  hop_at(one, "6:09", "iced tea")
+  ask_for_a_lead(one, :silver_coin)
+  expect shown(one, ".lead h2") == "Leading to the silver coin: 3 hops"
+
+  hop_at(other, "6:07", "silver coin")
+  expect shown(one, ".clock, .riding h2") == "6:09 | Riding the iced tea"
+  expect shown(one, ".lead :is(h2, p)")
+    == "Leading to the silver coin: 2 hops | Go to 6:55, to meet the tin coin."
+  expect shown(one, ".open-notes") == "Field notes (4 of 40)"
+}

@@ -1,8 +1,8 @@
-import test_tabs { BrowserTab, css, wait }
+import test_tabs { BrowserTab, becomes_true, css, wait }
 import ./player { book_after }
 import ./visitor {
-  follow_the_hints, go_to, open_in_window, open_market, open_without_motion, ride, shown,
-  slide_to_the_answer,
+  answer_the_first_quest, follow_the_hints, go_to, open_in_window, open_market, open_without_motion,
+  ride, shown, slide_to_the_answer,
 }
 
 with test_tabs
@@ -199,4 +199,35 @@ test "whatever is done while the message shows, it goes with its quest, and the 
     tab.press_in("Next quest", "enter")
     expect tab.count(css(".toast")) == 0
   }
+}
+
+test "the second quest's hints run the coin forward, and only its last handover answers it" {
+  tab = open_without_motion()
+  answer_the_first_quest(tab)
+  tab.click("Next quest")
+  tab.click("Show the way")
+  expect shown(tab, ".clue")
+    == "The sooty coin meets the plump lime at 6:03. Ride it on to where it ends up."
+
+  tab.click("Hop onto the sooty coin")
+  expect shown(tab, ".hinted, .hint") == "Forward | Go forward to its last handover."
+  tab.click("Forward")
+  expect shown(tab, ".clock, .solution") == "6:49"
+  tab.click("Forward")
+  expect shown(tab, ".clock, .solution, .provenance")
+    == "8:31 | The sooty coin ends up with Heng. | Auntie Dao → Fon → Mali → Heng"
+}
+
+test "paused just short of the answer's handover, one more Rewind answers at the same time" {
+  set_time_limit(120s)
+  tab = open_market()
+  tab.click("Hop onto the plump lime")
+  go_to(tab, "6:05")
+  tab.click("Rewind")
+  expect becomes_true(30s, () => shown(tab, ".clock") == "6:03")
+  tab.click("Pause")
+  expect shown(tab, ".clock, .solution, .hint") == "6:03 | Rewind to its first handover."
+
+  ride(tab, "Rewind")
+  expect shown(tab, ".clock, .solution, .hint") == "6:03 | Fon grew the plump lime."
 }

@@ -116,3 +116,23 @@ test "the mark for a meeting of six things fits too" {
     expect_clear_marks(tab, camera, width, height)
   }
 }
+
+test "the last mark is a handover with nothing to hop onto, and the morning ends after it" {
+  tab = visitor.open_without_motion()
+  expect tab.attribute(css(".mark:last-child"), "data-tip") == "8:57: changes hands alone"
+  tab.click(css(".mark:last-child"))
+  expect shown(tab, ".riding p, .hops") == "Fon hands it to Tam. | Nothing to hop onto here."
+  expect shown(tab, ".speech text") == "Fon | One more for the tub."
+
+  tab.click("Forward")
+  expect shown(tab, ".clock, .riding p") == "9:00 | It's with Tam, the dishwasher."
+  expect tab.count(css(".speech")) == 0 and tab.is_disabled("Forward")
+}
+
+test "a screen reader is told the slider's time, and which thing the picture is seen from" {
+  tab = visitor.open_without_motion()
+  tab.click("Hop onto the plump lime")
+  visitor.go_to(tab, "6:15")
+  expect tab.name_of(css(".stage > svg")) == "The market, as seen from the plump lime"
+  expect tab.attribute("Time", "aria-valuetext") == "6:15"
+}

@@ -62,6 +62,12 @@ pub fn hop_at(tab: BrowserTab, time: Str, thing: Str) {
   tab.click("Hop onto the {thing}")
 }
 
+// Answers the first morning's first quest, as its hints say to.
+pub fn answer_the_first_quest(tab: BrowserTab) {
+  tab.click("Hop onto the plump lime")
+  for _ in 0..2 { ride(tab, "Rewind") }
+}
+
 // Hops along a chain of meetings to this thing. `camera` keeps track of where the page's is.
 pub fn travel_to(tab: BrowserTab, edit camera: Ride, thing: Thing) {
   chain = chains.find_chain(camera.morning.value, camera.thing, thing, 0)
