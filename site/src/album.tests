@@ -1,7 +1,5 @@
 import test_tabs { BrowserTab, css }
-import ./visitor {
-  answer_the_first_quest, go_to, kill_and_reopen, open_market, open_without_motion, shown,
-}
+import ./visitor { answer_the_first_quest, go_to, kill_and_reopen, open_market, shown }
 
 with test_tabs
 
@@ -79,7 +77,7 @@ test "a postcard outlasts a browser that's killed" {
 }
 
 test "a scrapbook that can't be read carries on from its spare, with no message" {
-  tab = open_without_motion()
+  tab = open_market(motion: :reduced)
   answer_the_first_quest(tab)
   tab.store(:local, "scrapbook", "soggy")
   tab.reload()

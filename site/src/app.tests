@@ -3,7 +3,7 @@
 import test_tabs { BrowserTab, becomes_true, css, role, wait }
 import ./cast { Person }
 import ./things { Thing }
-import ./visitor { go_to, open_market, open_without_motion, ride, shown }
+import ./visitor { go_to, open_market, press_and_wait, shown }
 
 with test_tabs
 
@@ -20,12 +20,12 @@ test "the morning opens on the first bowl of noodles, as it's served" {
 test "Forward and Rewind stop at each handover, and then at the end of the morning" {
   set_time_limit(120s)
   tab = open_market()
-  ride(tab, "Forward")
+  press_and_wait(tab, "Forward")
   expect shown(tab, ".clock, .riding p") == "6:37 | Heng hands it to Tam."
-  ride(tab, "Rewind")
-  ride(tab, "Rewind")
+  press_and_wait(tab, "Rewind")
+  press_and_wait(tab, "Rewind")
   expect shown(tab, ".clock, .riding p") == "6:07 | Old Kiet hands it to Mae Noi."
-  ride(tab, "Rewind")
+  press_and_wait(tab, "Rewind")
   expect shown(tab, ".clock, .riding p") == "6:00 | It's with Old Kiet, the potter."
   expect tab.is_disabled("Rewind") and tab.is_visible("Nothing to hop onto here.")
 }
@@ -35,7 +35,7 @@ test "after a hop, the timeline has the new thing's handovers" {
   tab.click("Hop onto the plump lime")
   expect tab.count(css(".mark")) == 3
   expect tab.attribute("Go to 6:19", "data-tip") == "6:19: meets the red bowl, the rosy coin"
-  ride(tab, "Go to 6:15")
+  press_and_wait(tab, "Go to 6:15")
   expect shown(tab, ".clock, .riding p") == "6:15 | Auntie Dao hands it to Mae Noi."
 }
 
@@ -68,7 +68,7 @@ test "Pause, the slider and a hop each stop the clock" {
 test "a rewind that's stopped as the clock reaches the clue's time offers the clue's hop" {
   set_time_limit(120s)
   tab = open_market()
-  ride(tab, "Forward")
+  press_and_wait(tab, "Forward")
   tab.click("Rewind")
   expect becomes_true(30s, () => shown(tab, ".clock") == "6:19")
   tab.click(each("Pause", "Field notes (1 of 40)"))
@@ -117,7 +117,7 @@ test "Rewind turns a running clock round" {
   tab.click("Forward")
   wait(2s)
   expect shown(tab, ".clock") != "6:19"
-  ride(tab, "Rewind")
+  press_and_wait(tab, "Rewind")
   expect shown(tab, ".clock") == "6:19"
 }
 
@@ -141,9 +141,9 @@ test "rewinding puts every boat and every thing back exactly where it was" {
   set_time_limit(120s)
   tab = open_market()
   before = placements(tab)
-  ride(tab, "Forward")
+  press_and_wait(tab, "Forward")
   expect placements(tab) != before
-  ride(tab, "Rewind")
+  press_and_wait(tab, "Rewind")
   expect placements(tab) == before
 }
 
@@ -189,7 +189,7 @@ test "the clock waits while the help, the scrapbook or the notes are open" {
 }
 
 test "the keys still work once the focused button has been disabled" {
-  tab = open_without_motion()
+  tab = open_market(motion: :reduced)
   tab.click("Rewind")
   tab.click("Rewind")
   expect tab.is_disabled("Rewind")
@@ -217,7 +217,7 @@ test "the page stands up to random clicks, keys and reloads" {
 }
 
 test "a double click hops once, though another hop's button moves under the pointer" {
-  tab = open_without_motion()
+  tab = open_market(motion: :reduced)
   tab.double_click("Hop onto the plump lime")
   expect shown(tab, ".riding h2, .journey h2") == "Riding the plump lime | Your journey · 1 hop"
 }

@@ -6,7 +6,7 @@ import ./game { first_noodles }
 import ./player { book_after }
 import ./things { Thing }
 import ./visitor {
-  ask_for_a_lead, follow_the_hints, go_to, hop_at, open_in_window, press_middle, shown, travel_to,
+  ask_for_a_lead, follow_the_hints, go_to, hop_at, open_market, press_middle, shown, travel_to,
 }
 
 with test_tabs
@@ -35,7 +35,7 @@ fn expect_in_sight(tab: BrowserTab, selector: Str, width: Int, height: Int) {
 test "on a phone that's turned sideways, the first quest needs no scrolling" {
   set_time_limit(120s)
   (width, height) = each((844, 390), (667, 375))
-  tab = open_in_window(book_after(1, 0), width, height)
+  tab = open_market(window: (width, height), motion: :reduced)
   expect shown(tab, ".speech text, .hop, .quest h2")
     == "Mae Noi | Careful, it's hot! | plump lime | rosy coin | Who grew the garnish?"
   for part in ["[data-thing=red_bowl]", "[data-person=noi] .face", "[data-person=heng] .face"] {
@@ -72,7 +72,7 @@ test "any window that's wider than tall shows all that's needed, at each step of
   set_time_limit(240s)
   n = each(0..windows.size)
   (width, height) = windows[n]
-  tab = open_in_window(book_after(n + 1, 4 - n % 5), width, height)
+  tab = open_market(book: book_after(n + 1, 4 - n % 5), window: (width, height), motion: :reduced)
   for _ in 0..2 {
     if not tab.is_checked("Show the way") { tab.press("w") }
     loop {
@@ -90,7 +90,7 @@ test "any window that's wider than tall shows all that's needed, at each step of
 // On morning 109, the way to the fourth answer is by the last of five hop buttons.
 test "a lit hop button is brought into sight, and kept there when the window changes" {
   set_time_limit(120s)
-  tab = open_in_window(book_after(109, 3), 667, 375)
+  tab = open_market(book: book_after(109, 3), window: (667, 375), motion: :reduced)
   picture = tab.bounding_box(css(".stage"))
   tab.press("w")
   for _ in 0..2 { tab.click(css(".hinted")) }
@@ -108,7 +108,7 @@ test "a lit hop button is brought into sight, and kept there when the window cha
 test "the picture shows all of the largest meetings, in the nearest lane and the farthest" {
   set_time_limit(240s)
   (day, thing, time) = each((18, Thing.ghost_rumor, "6:59"), (1, Thing.black_bowl, "6:53"))
-  tab = open_in_window(book_after(day, 6), 1280, 800)
+  tab = open_market(book: book_after(day, 6), motion: :reduced)
   var camera = first_noodles(day)
   travel_to(tab, edit camera, thing)
   go_to(tab, time)
@@ -122,7 +122,7 @@ test "the picture shows all of the largest meetings, in the nearest lane and the
 }
 
 fn open_on_a_long_lead(width: Int, height: Int) -> BrowserTab {
-  tab = open_in_window(book_after(1, 0), width, height)
+  tab = open_market(window: (width, height), motion: :reduced)
   hop_at(tab, "6:19", "rosy coin")
   hop_at(tab, "6:09", "iced tea")
   ask_for_a_lead(tab, :silver_coin)
@@ -154,7 +154,7 @@ test "an upright phone scrolls back from the notes' button, to the lead and its 
 test "on a phone, a meeting that's tapped in the notes leaves the picture in sight" {
   set_time_limit(240s)
   (width, height) = each((320, 700), (667, 375), (568, 320))
-  tab = open_in_window(book_after(1, 0), width, height)
+  tab = open_market(window: (width, height), motion: :reduced)
 
   // The second time, she's already there.
   for _ in 0..2 {
@@ -193,7 +193,7 @@ fn expect_message_out_of_the_way(tab: BrowserTab, width: Int, height: Int) {
 test "on an upright phone, the first answer's message is in sight, and covers no control" {
   set_time_limit(120s)
   (width, height) = each((412, 915), (390, 844), (320, 568))
-  tab = open_in_window(book_after(1, 0), width, height)
+  tab = open_market(window: (width, height), motion: :reduced)
   follow_the_hints(tab)
   expect tab.is_visible("Found out! Fon grew the plump lime.")
   expect_inside(tab, ".toast", window_box(width, height))
@@ -219,7 +219,11 @@ const other_windows = [
 // The sixth answer of morning 1 has the longest rumor in it.
 test "in any window, however it's scrolled, a short or a long message is out of the way" {
   set_time_limit(240s)
-  tab = open_in_window(book_after(1, each(0, 5)), 1280, each(800, 400))
+  tab = open_market(
+    book: book_after(1, each(0, 5)),
+    window: (1280, each(800, 400)),
+    motion: :reduced,
+  )
   follow_the_hints(tab)
 
   // Once a key has been pressed, the message makes room for its own key, and so is at its tallest.
@@ -240,7 +244,7 @@ test "in any window, however it's scrolled, a short or a long message is out of 
 test "no button moves when the message goes, and it covers no dialog's Close" {
   set_time_limit(120s)
   (width, height) = each((320, 568), (667, 375), (859, 600), (1280, 800))
-  tab = open_in_window(book_after(1, 5), width, height)
+  tab = open_market(book: book_after(1, 5), window: (width, height), motion: :reduced)
   follow_the_hints(tab)
 
   // The message would wait for as long as the pointer rested on it.

@@ -1,3 +1,4 @@
+import ./player { empty_book }
 import ./scrapbook { Scrapbook }
 
 fn beat_of(hour: Int, minute: Int) -> Beat { ((hour - 6) * 60 + minute) / 2 }
@@ -50,8 +51,7 @@ test "a lead goes on if she only passes over its thing" {
 
 // On morning 103, the pink lotus and the copper coin meet only each other.
 test "nothing moves if no chain of meetings leads there" {
-  var book = Scrapbook()
-  book.turn_past(102)
+  book = empty_book(103)
   var visit = Visit(book)
   expect go_to_meeting(edit visit, [:pink_lotus], :pink_lotus, beat_of(6, 47)) is none
   expect visit == Visit(book)
@@ -67,9 +67,7 @@ test "on any day, a press arrives by the fewest hops, and boards at that meeting
   presses: Presses,
 ) {
   set_time_limit(240s)
-  var book = Scrapbook()
-  book.turn_past(day)
-  var visit = Visit(book)
+  var visit = Visit(empty_book(Int(day) + 1))
   for (which, when) in presses {
     (before, from) = (copy visit, visit.game.ride.thing)
     notes = Notes { morning: before.game.ride.morning, ridden: before.ridden + earlier }

@@ -1,17 +1,14 @@
 import test_tabs { BrowserTab, css, wait }
 import ./cast { Person }
-import ./player { book_after }
+import ./player { book_after, empty_book }
 import ./scrapbook { Scrapbook }
-import ./visitor {
-  ask_for_a_lead, choose, go_to, go_to_meeting, hop_at, open_in_window, open_market, open_with,
-  open_without_motion, shown,
-}
+import ./visitor { ask_for_a_lead, choose, go_to, go_to_meeting, hop_at, open_market, shown }
 
 with test_tabs
 
 test "the notes begin with the first bowl, and all that it meets" {
   set_time_limit(120s)
-  tab = open_without_motion()
+  tab = open_market(motion: :reduced)
   tab.click("Field notes (1 of 40)")
   expect shown(tab, ".index h3") == "Bowls | Limes | Chilies | Coins | Rumors"
   expect shown(tab, ".entry.ridden .name") == "red bowl"
@@ -29,7 +26,7 @@ test "the notes begin with the first bowl, and all that it meets" {
 
 test "whatever is chosen, the notes name no person and no unknown thing" {
   set_time_limit(120s)
-  tab = open_without_motion()
+  tab = open_market(motion: :reduced)
   tab.press("n")
   known = tab.texts(css(".entry .name"))
   for chosen in Thing.all.filter(thing => known.has(thing.title)) {
@@ -43,7 +40,7 @@ test "whatever is chosen, the notes name no person and no unknown thing" {
 
 test "a hop notes all of the new thing's meetings at once" {
   set_time_limit(120s)
-  tab = open_without_motion()
+  tab = open_market(motion: :reduced)
   tab.click("Hop onto the plump lime")
   tab.click("Field notes (2 of 40)")
   expect shown(tab, ".entry.ridden .name") == "red bowl | plump lime"
@@ -56,7 +53,7 @@ test "a hop notes all of the new thing's meetings at once" {
 
 test "the flags go with the clue, and come back for the next one" {
   set_time_limit(120s)
-  tab = open_without_motion()
+  tab = open_market(motion: :reduced)
   tab.click("Hop onto the plump lime")
   go_to(tab, "6:03")
   tab.press("n")
@@ -69,7 +66,7 @@ test "the flags go with the clue, and come back for the next one" {
 
 test "a clue and its hints add nothing, even if they name an unknown thing" {
   set_time_limit(120s)
-  tab = open_with(book_after(1, 2))
+  tab = open_market(book: book_after(1, 2))
   tab.press("w")
   expect shown(tab, ".clue").starts_with("The jade bowl meets the copper coin")
   tab.click("Field notes (3 of 40)")
@@ -79,7 +76,7 @@ test "a clue and its hints add nothing, even if they name an unknown thing" {
 
 test "the way to a thing has each hop's time and thing" {
   set_time_limit(120s)
-  tab = open_without_motion()
+  tab = open_market(motion: :reduced)
   hop_at(tab, "6:19", "rosy coin")
   hop_at(tab, "6:09", "iced tea")
   tab.press("n")
@@ -90,7 +87,7 @@ test "the way to a thing has each hop's time and thing" {
 
 // She may have wandered far between two quests, which an older scrapbook doesn't record.
 fn book_with_a_gap(day: Int, far_off: Thing) -> Scrapbook {
-  var book = book_after(day, 0), postcard = copy book_after(day, 1).postcards[0]
+  var book = empty_book(day), postcard = copy book_after(day, 1).postcards[0]
   postcard.strands[1].thing = far_off
   book.paste(postcard)
   book
@@ -98,7 +95,7 @@ fn book_with_a_gap(day: Int, far_off: Thing) -> Scrapbook {
 
 test "the notes say so if they hold no way" {
   set_time_limit(120s)
-  tab = open_with(book_with_a_gap(1, :white_lotus))
+  tab = open_market(book: book_with_a_gap(1, :white_lotus))
   tab.press("n")
   choose(tab, :white_lotus)
   expect shown(tab, ".distance, .way") == "Your notes hold no way there yet."
@@ -109,7 +106,7 @@ fn tally(tab: BrowserTab) -> Text { shown(tab, ".journey h2, .open-notes") }
 
 test "pressing a meeting of the camera's own thing moves only the clock" {
   set_time_limit(120s)
-  tab = open_without_motion()
+  tab = open_market(motion: :reduced)
   tab.click("Field notes (1 of 40)")
   expect tab.count(css(".meetings button")) == 5
   tab.click("Go to the red bowl at 6:47")
@@ -120,7 +117,7 @@ test "pressing a meeting of the camera's own thing moves only the clock" {
 
 test "pressing another thing's meeting hops onto it, and the notes keep that" {
   set_time_limit(120s)
-  tab = open_without_motion()
+  tab = open_market(motion: :reduced)
   tab.press("n")
   choose(tab, :gold_coin)
   expect tab.count(css(".meetings button")) == 1 and tab.count(css(".way button")) == 0
@@ -138,7 +135,7 @@ test "pressing another thing's meeting hops onto it, and the notes keep that" {
 
 test "pressing the meeting that answers the quest earns its postcard" {
   set_time_limit(120s)
-  tab = open_without_motion()
+  tab = open_market(motion: :reduced)
   go_to_meeting(tab, :plump_lime, "6:19")
   expect shown(tab, ".riding h2, .solution, .open-scrapbook")
     == "Riding the plump lime | Scrapbook (0)"
@@ -151,7 +148,7 @@ test "pressing the meeting that answers the quest earns its postcard" {
 
 test "a lead goes on from each meeting that's pressed, and ends at one of its own thing's" {
   set_time_limit(120s)
-  tab = open_without_motion()
+  tab = open_market(motion: :reduced)
   ask_for_a_lead(tab, :fish_rumor)
   expect shown(tab, ".lead h2") == "Leading to the fish rumor: 1 hop"
   go_to_meeting(tab, :gold_coin, "7:03")
@@ -179,7 +176,7 @@ test "a meeting can be pressed by the keyboard alone, and the clock then stays t
 
 test "a double click on a meeting presses nothing that was behind the notes" {
   set_time_limit(120s)
-  tab = open_in_window(book_after(1, 0), 667, 375)
+  tab = open_market(window: (667, 375), motion: :reduced)
   tab.press("n")
   tab.double_click("Go to the red bowl at 7:03")
   expect shown(tab, "dialog, .clock, .riding h2") == "7:03 | Riding the red bowl"
@@ -188,7 +185,7 @@ test "a double click on a meeting presses nothing that was behind the notes" {
 
 test "a meeting is reached by real hops, even if the notes hold no way there" {
   set_time_limit(120s)
-  tab = open_with(book_with_a_gap(1, :white_lotus))
+  tab = open_market(book: book_with_a_gap(1, :white_lotus))
   tab.press("n")
   choose(tab, :white_lotus)
   time = tab.texts(css(".meetings time"))[0]
@@ -200,7 +197,7 @@ test "a meeting is reached by real hops, even if the notes hold no way there" {
 // No chain leads to the pink lotus on morning 103, so only a damaged scrapbook could have it.
 test "a meeting that no chain leads to can't be pressed" {
   set_time_limit(120s)
-  tab = open_with(book_with_a_gap(103, :pink_lotus))
+  tab = open_market(book: book_with_a_gap(103, :pink_lotus))
   tab.press("n")
   choose(tab, :pink_lotus)
   expect tab.is_disabled("Go to the pink lotus at 6:47")
@@ -209,7 +206,7 @@ test "a meeting that no chain leads to can't be pressed" {
 test "on a phone, every thing can be chosen by a finger, and nothing scrolls sideways" {
   set_time_limit(240s)
   (width, height) = each((320, 700), (667, 375))
-  tab = open_in_window(book_after(1, 6), width, height)
+  tab = open_market(book: book_after(1, 6), window: (width, height), motion: :reduced)
   tab.tap("Field notes (13 of 40)")
   for name in tab.texts(css(".entry .name")) {
     tab.tap(css(".entry", showing: name))
@@ -224,7 +221,7 @@ test "on a phone, every thing can be chosen by a finger, and nothing scrolls sid
 
 test "the help explains the notes, and gives their key" {
   set_time_limit(120s)
-  tab = open_without_motion()
+  tab = open_market(motion: :reduced)
   tab.click("How to play")
   for words in [
     "Your field notes have",

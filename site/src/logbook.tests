@@ -1,10 +1,11 @@
 import test_tabs { BrowserTab, css, wait }
 import ./journeys { Strand }
-import ./player { book_after }
+import ./player { book_after, empty_book }
 import ./postcards { Postcard }
 import ./scrapbook { Scrapbook }
 import ./visitor {
-  answer_the_first_quest, go_to, hop_at, kill_and_reopen, open_with, open_without_motion, shown,
+  answer_the_first_quest, choose, follow_the_hints, go_to, hop_at, kill_and_reopen, open_market,
+  shown,
 }
 
 with test_tabs
@@ -21,7 +22,7 @@ fn seals_in(tab: BrowserTab) -> Text {
 
 test "two tabs' notes add up, and outlast a reload and a killed browser" {
   set_time_limit(120s)
-  (one, other) = (open_without_motion(), open_without_motion())
+  (one, other) = (open_market(motion: :reduced), open_market(motion: :reduced))
   one.click("Hop onto the plump lime")
   other.click("Hop onto the rosy coin")
   expect count(one) == "Field notes (3 of 40)" and count(other) == "Field notes (3 of 40)"
@@ -34,7 +35,7 @@ test "two tabs' notes add up, and outlast a reload and a killed browser" {
 
 test "a tab that was asleep adds to the newest notes, and each morning keeps its own" {
   set_time_limit(120s)
-  tab = open_without_motion()
+  tab = open_market(motion: :reduced)
   var elsewhere = Logbook()
   elsewhere.add(1, [:red_bowl, :rosy_coin], Thing.all)
   elsewhere.add(2, [:gold_coin], Thing.all)
@@ -47,7 +48,7 @@ test "a tab that was asleep adds to the newest notes, and each morning keeps its
 
 test "the notes grow even if they can't be saved, or couldn't be read" {
   set_time_limit(120s)
-  tab = open_without_motion()
+  tab = open_market(motion: :reduced)
   if each(true, false) {
     tab.set_storage_full(true)
   } else {
@@ -63,13 +64,13 @@ test "the notes grow even if they can't be saved, or couldn't be read" {
 test "in an older scrapbook, the postcards' journeys count as ridden" {
   set_time_limit(120s)
   older = book_after(1, 6)
-  tab = open_with(older)
+  tab = open_market(book: older)
   tab.click("Field notes (13 of 40)")
   expect tab.texts(css(".entry.ridden .name")) == [
     "blue bowl", "red bowl", "plum bowl", "black bowl", "plump lime", "silver coin", "tin coin",
     "sooty coin", "lucky coin", "fish rumor", "ghost rumor", "white lotus", "iced tea",
   ]
-  visitor.choose(tab, :gold_coin)
+  choose(tab, :gold_coin)
   expect shown(tab, ".way > li") == "7:03 gold coin"
   tab.click("Close")
   expect seals_in(tab) == ""
@@ -84,7 +85,7 @@ test "in an older scrapbook, the postcards' journeys count as ridden" {
 // The second quest would pass over the sooty coin if a postcard's journey had been on it.
 test "a thing that's ridden between quests makes no difference to the next one" {
   set_time_limit(120s)
-  tab = open_without_motion()
+  tab = open_market(motion: :reduced)
   tab.click("Hop onto the plump lime")
   go_to(tab, "6:03")
   if each(true, false) {
@@ -114,8 +115,7 @@ fn ride_something_new(tab: BrowserTab) {
 
 test "following leads to all that's reachable earns a seal, for good" {
   set_time_limit(600s)
-  tab = open_with(book_after(2, 0))
-  tab.set_reduced_motion(true)
+  tab = open_market(book: empty_book(2), motion: :reduced)
   while count(tab) != "Field notes (38 of 39)" { ride_something_new(tab) }
   expect seals_in(tab) == ""
   ride_something_new(tab)
@@ -123,7 +123,7 @@ test "following leads to all that's reachable earns a seal, for good" {
   tab.reload()
   expect seals_in(tab) == "Rode everything Morning 2"
   while tab.count(css(".quest")) == 1 {
-    visitor.follow_the_hints(tab)
+    follow_the_hints(tab)
     tab.press_in(css(".quest button"), "enter")
   }
 
@@ -133,7 +133,7 @@ test "following leads to all that's reachable earns a seal, for good" {
 
 test "two tabs earn a seal between them, though neither knows it, and there's no postcard" {
   set_time_limit(120s)
-  tab = open_without_motion()
+  tab = open_market(motion: :reduced)
   var elsewhere = Logbook()
   elsewhere.add(1, Thing.all.filter(thing => thing != :rosy_coin), Thing.all)
   tab.store(:unsent, "field notes", json.encode(elsewhere), is_heard: false)
@@ -158,12 +158,12 @@ test "an older scrapbook gets a seal for a past morning whose journeys rode ever
     older.turn_past(day)
   }
 
-  expect seals_in(open_with(older)) == "Rode everything Morning 2"
+  expect seals_in(open_market(book: older)) == "Rode everything Morning 2"
 }
 
 test "notes that can't be read begin again from the postcards' journeys, with no message" {
   set_time_limit(120s)
-  tab = open_without_motion()
+  tab = open_market(motion: :reduced)
   answer_the_first_quest(tab)
   tab.click("Hop onto the sooty coin")
   expect count(tab) == "Field notes (3 of 40)"

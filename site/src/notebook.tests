@@ -1,9 +1,7 @@
 // These tests follow leads.
 import test_tabs { BrowserTab, css, wait }
 import ./player { book_after }
-import ./visitor {
-  ask_for_a_lead, choose, go_to, hop_at, open_in_window, open_market, open_without_motion, shown,
-}
+import ./visitor { ask_for_a_lead, choose, follow_the_hints, go_to, hop_at, open_market, shown }
 
 with test_tabs
 
@@ -12,7 +10,7 @@ fn lit(tab: BrowserTab) -> Text { tab.name_of(css(".hinted")) }
 
 test "a lead lights each button in turn, and goes on past an answer" {
   set_time_limit(120s)
-  tab = open_without_motion()
+  tab = open_market(motion: :reduced)
   tab.click("Hop onto the plump lime")
   ask_for_a_lead(tab, :sooty_coin)
   expect tab.count(css("dialog, .hint")) == 0 and not tab.is_checked("Show the way")
@@ -34,7 +32,7 @@ test "a lead lights each button in turn, and goes on past an answer" {
 
 test "the clock doesn't change the way, but a stray hop does" {
   set_time_limit(120s)
-  tab = open_without_motion()
+  tab = open_market(motion: :reduced)
   hop_at(tab, "6:19", "rosy coin")
   hop_at(tab, "6:09", "iced tea")
   ask_for_a_lead(tab, :silver_coin)
@@ -46,7 +44,7 @@ test "the clock doesn't change the way, but a stray hop does" {
 
 test "Show the way takes a lead's place" {
   set_time_limit(120s)
-  tab = open_without_motion()
+  tab = open_market(motion: :reduced)
   hop_at(tab, "6:07", "silver coin")
   hop_at(tab, "7:25", "blue bowl")
   for_the_quest = lit(tab)
@@ -64,7 +62,7 @@ test "Show the way takes a lead's place" {
 
 test "a lead replaces another, and ends on Stop, on W, on a reload or with another quest" {
   set_time_limit(120s)
-  tab = open_without_motion()
+  tab = open_market(motion: :reduced)
   tab.click("Hop onto the plump lime")
   go_to(tab, "6:03")
   ask_for_a_lead(tab, :sooty_coin)
@@ -82,8 +80,8 @@ test "a lead replaces another, and ends on Stop, on W, on a reload or with anoth
 
 test "a lead goes on after the last quest, and ends with the morning" {
   set_time_limit(120s)
-  tab = open_in_window(book_after(1, 5), 1280, 800)
-  visitor.follow_the_hints(tab)
+  tab = open_market(book: book_after(1, 5), motion: :reduced)
+  follow_the_hints(tab)
   ask_for_a_lead(tab, :gold_coin)
   tab.click("Finish the morning")
   expect tab.count(css(".lead")) == 1 and tab.count(css(".hinted")) == 1
@@ -108,7 +106,7 @@ test "a lead can be asked for, and stopped, by the keyboard alone" {
 
 test "another tab's hop shortens a lead, and moves neither camera nor clock" {
   set_time_limit(120s)
-  (one, other) = (open_without_motion(), open_without_motion())
+  (one, other) = (open_market(motion: :reduced), open_market(motion: :reduced))
   hop_at(one, "6:19", "rosy coin")
   hop_at(one, "6:09", "iced tea")
   ask_for_a_lead(one, :silver_coin)

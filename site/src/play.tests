@@ -2,15 +2,15 @@
 import json
 import test_tabs { BrowserTab, css, wait }
 import ./game { first_noodles }
-import ./player { book_after, solve }
+import ./player { book_after, empty_book, solve }
 import ./quest_words
 import ./quests { Theme }
 import ./ride { Ride }
+import ./scrapbook { Scrapbook }
 import ./visitor {
-  follow_the_hints, go_to, kill_and_reopen, open_market, open_with, shown, slide_to_the_answer,
+  follow_the_hints, go_to, kill_and_reopen, open_market, press_and_wait, shown, slide_to_the_answer,
 }
 import ./words
-import ./scrapbook { Scrapbook }
 
 with test_tabs
 
@@ -29,8 +29,7 @@ test "on a later morning too, each quest begins just where the last one ended" {
   (number, answered) = each((2, 0), (9, 3))
   var pasted = book_after(number, answered)
   var expected = Visit(pasted)
-  tab = open_with(pasted)
-  tab.set_reduced_motion(true)
+  tab = open_market(book: pasted, motion: :reduced)
   for _ in answered..Theme.all.size {
     quest = copy expected.game.quest else panic("there's no quest")
     expect shown(tab, ".clue") == quest_words.clue(quest)
@@ -62,7 +61,7 @@ test "the next quest begins where the camera has wandered to, and stops its cloc
 }
 
 test "after the last quest, the camera still hops and rides" {
-  tab = open_with(book_after(1, 6))
+  tab = open_market(book: book_after(1, 6))
   tab.click("Hop onto the plump lime")
   go_to(tab, "6:03")
   expect shown(tab, ".riding p") == "Fon hands it to Auntie Dao."
@@ -71,8 +70,7 @@ test "after the last quest, the camera still hops and rides" {
 
 // Plays a whole morning by the hints, and returns the rumors that quests 4 and 6 are about.
 fn rumors_asked(number: Int, reloads_after_five: Bool) -> (Text, Text) {
-  tab = open_with(book_after(number, 0))
-  tab.set_reduced_motion(true)
+  tab = open_market(book: empty_book(number), motion: :reduced)
   var asked = List<Text>()
   for quest in 1..=6 {
     if quest == 6 and reloads_after_five { tab.reload() }
@@ -104,12 +102,12 @@ test "a morning with only one rumor that suits asks about it twice, and gives si
 // Only one rumor goes far enough on morning 714, and this leaves the camera on it, with one of its
 // two questions still to be asked.
 fn open_on_the_only_rumor() -> BrowserTab {
-  var pasted = book_after(714, 0)
+  var pasted = empty_book(714)
   for postcard in book_after(714, 6).postcards {
     if postcard.thing.kind != :rumor { pasted.paste(postcard) }
   }
 
-  tab = open_with(pasted)
+  tab = open_market(book: pasted)
   slide_to_the_answer(tab)
   tab.click("Next quest")
   tab
@@ -126,7 +124,7 @@ test "a question about the camera's own thing is asked once it has hopped off" {
   set_time_limit(120s)
   tab = open_on_the_only_rumor()
   expect tab.has_text(css(".farewell"), "Hop onto something else to hear it.")
-  visitor.ride(tab, css(".mark:first-child"))
+  press_and_wait(tab, css(".mark:first-child"))
   tab.click(css(".hop:first-of-type"))
   expect shown(tab, ".farewell h2") == "There's another question"
 
@@ -137,7 +135,7 @@ test "a question about the camera's own thing is asked once it has hopped off" {
 
 test "the next morning is the same one before a reload and after it" {
   today = each(1, 2, 41)
-  tab = open_with(book_after(today, 6))
+  tab = open_market(book: book_after(today, 6))
   expect shown(tab, ".farewell .eyebrow, .farewell h2")
     == "Morning {today} | Every question answered"
   tab.click("Begin the next morning")
@@ -149,7 +147,7 @@ test "the next morning is the same one before a reload and after it" {
 }
 
 test "a tab keeps its morning when another moves on, and then joins it" {
-  one = open_with(book_after(1, 6))
+  one = open_market(book: book_after(1, 6))
   other = open_market()
   before = other.screen()
   one.click("Begin the next morning")
@@ -161,7 +159,7 @@ test "a tab keeps its morning when another moves on, and then joins it" {
 }
 
 test "a tab that has fallen behind doesn't turn the scrapbook back, even if it was asleep" {
-  tab = open_with(book_after(1, 6))
+  tab = open_market(book: book_after(1, 6))
   var later = book_after(1, 6)
   for postcard in book_after(2, 6).postcards { later.paste(postcard) }
   later.turn_past(2)
@@ -174,7 +172,7 @@ test "a tab that has fallen behind doesn't turn the scrapbook back, even if it w
 }
 
 test "the next morning begins even if the scrapbook can't be saved" {
-  tab = open_with(book_after(1, 6))
+  tab = open_market(book: book_after(1, 6))
   tab.set_storage_full(true)
   tab.click("Begin the next morning")
   expect_opening_of(tab, 2)
@@ -199,7 +197,7 @@ type Interruption = nothing | reload | kill
 
 test "each postcard and each new morning is kept, however the visits end" {
   set_time_limit(240s)
-  tab = open_with(book_after(1, 5))
+  tab = open_market(book: book_after(1, 5))
   for (kept, interruption) in [
     ("Morning 1 | Scrapbook (6)", each(Interruption.all)),
     ("Morning 2 · Quest 1 of 6 | Scrapbook (6)", each(Interruption.all)),

@@ -18,10 +18,16 @@ pub fn solve(edit visit: Visit) -> Postcard {
   panic("the hints lead nowhere")
 }
 
-// The scrapbook of someone who has answered this many of a morning's quests.
-pub fn book_after(day: Int, answers: Int) -> Scrapbook {
+// The scrapbook of someone who has just begun this morning, and has no postcards.
+pub fn empty_book(day: Int) -> Scrapbook {
   var book = Scrapbook()
   book.turn_past(day - 1)
+  book
+}
+
+// The scrapbook of someone who has answered this many of a morning's quests.
+pub fn book_after(day: Int, answers: Int) -> Scrapbook {
+  var book = empty_book(day)
   var visit = Visit(book)
   for _ in 0..answers {
     book.paste(solve(edit visit))

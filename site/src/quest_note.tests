@@ -1,8 +1,7 @@
 import test_tabs { BrowserTab, becomes_true, css, wait }
-import ./player { book_after }
 import ./visitor {
-  answer_the_first_quest, follow_the_hints, go_to, open_in_window, open_market, open_without_motion,
-  ride, shown, slide_to_the_answer,
+  answer_the_first_quest, follow_the_hints, go_to, open_market, press_and_wait, shown,
+  slide_to_the_answer,
 }
 
 with test_tabs
@@ -18,16 +17,16 @@ test "the first quest talks a newcomer through tracing the garnish" {
 
   tab.click("Hop onto the plump lime")
   expect shown(tab, ".progress strong") == "You're on it!" and shown(tab, ".hinted") == "Rewind"
-  ride(tab, "Rewind")
+  press_and_wait(tab, "Rewind")
   expect shown(tab, ".solution") == ""
-  ride(tab, "Rewind")
+  press_and_wait(tab, "Rewind")
   expect shown(tab, ".riding p") == "Fon hands it to Auntie Dao."
   expect shown(tab, ".solution") == "Fon grew the plump lime."
   expect shown(tab, ".provenance") == "Fon → Auntie Dao → Mae Noi → Heng"
 }
 
 test "after wandering off, the hint leads back to the meeting" {
-  tab = open_without_motion()
+  tab = open_market(motion: :reduced)
   go_to(tab, "6:07")
   tab.click("Hop onto the silver coin")
   go_to(tab, "6:00")
@@ -38,7 +37,7 @@ test "after wandering off, the hint leads back to the meeting" {
 }
 
 test "an answer stays found when the camera moves on" {
-  tab = open_without_motion()
+  tab = open_market(motion: :reduced)
   tab.click("Hop onto the plump lime")
   go_to(tab, "6:00")
   go_to(tab, "6:19")
@@ -47,7 +46,7 @@ test "an answer stays found when the camera moves on" {
 }
 
 test "the next quest begins a new journey from where the camera is, with no hints" {
-  tab = open_without_motion()
+  tab = open_market(motion: :reduced)
   follow_the_hints(tab)
   tab.click("Next quest")
   expect shown(tab, ".quest .eyebrow, .quest h2")
@@ -76,7 +75,7 @@ const first_morning: List<(Text, Text, Text)> = [
 
 test "the hints answer all six quests, and then there's another morning" {
   set_time_limit(120s)
-  tab = open_without_motion()
+  tab = open_market(motion: :reduced)
   for (overheard, handover, solution) in first_morning {
     expect shown(tab, ".overheard") == overheard
     follow_the_hints(tab)
@@ -133,7 +132,7 @@ fn point_at_the_lit_button(tab: BrowserTab) {
 }
 
 test "on a phone, the lit mark can be pressed from the one after it" {
-  tab = open_without_motion()
+  tab = open_market(motion: :reduced)
   tab.resize(390, 800)
   tab.click("Hop onto the rosy coin")
   go_to(tab, "6:25")
@@ -145,7 +144,7 @@ test "on a phone, the lit mark can be pressed from the one after it" {
 
 test "nothing covers the lit button, whichever mark the clock is at" {
   set_time_limit(240s)
-  tab = open_without_motion()
+  tab = open_market(motion: :reduced)
   tab.resize(each(360, 1280), 800)
 
   // Each of these has two handovers within six minutes.
@@ -166,7 +165,7 @@ test "nothing covers the lit button, whichever mark the clock is at" {
 
 test "quick answers show one message at a time, which goes when the next quest is asked for" {
   set_time_limit(240s)
-  tab = open_in_window(book_after(1, 0), 1280, 800)
+  tab = open_market(motion: :reduced)
   for (_, _, solution) in first_morning {
     follow_the_hints(tab)
     expect tab.count(css(".toast")) == 1 and tab.has_text(css(".toast"), "Found out! {solution}")
@@ -202,7 +201,7 @@ test "whatever is done while the message shows, it goes with its quest, and the 
 }
 
 test "the second quest's hints run the coin forward, and only its last handover answers it" {
-  tab = open_without_motion()
+  tab = open_market(motion: :reduced)
   answer_the_first_quest(tab)
   tab.click("Next quest")
   tab.click("Show the way")
@@ -228,6 +227,6 @@ test "paused just short of the answer's handover, one more Rewind answers at the
   tab.click("Pause")
   expect shown(tab, ".clock, .solution, .hint") == "6:03 | Rewind to its first handover."
 
-  ride(tab, "Rewind")
+  press_and_wait(tab, "Rewind")
   expect shown(tab, ".clock, .solution, .hint") == "6:03 | Fon grew the plump lime."
 }

@@ -2,13 +2,10 @@
 import test_tabs { BoundingBox, BrowserTab, css, wait }
 import ./game { first_noodles }
 import ./morning { Beat, Morning, beats }
-import ./player { book_after }
+import ./player { book_after, empty_book }
 import ./scene
 import ./things { Thing }
-import ./visitor {
-  go_to, go_to_meeting, hop_at, open_in_window, open_market, open_with, open_without_motion, shown,
-  travel_to,
-}
+import ./visitor { go_to, go_to_meeting, hop_at, open_market, press_and_wait, shown, travel_to }
 
 with test_tabs
 
@@ -64,8 +61,7 @@ fn ride_there_and_back(tab: BrowserTab) -> List<Sight> {
 
 test "a bowl sees the same at every stop on the way back" {
   set_time_limit(240s)
-  tab = open_with(book_after(each(1, 2), 0))
-  tab.set_reduced_motion(true)
+  tab = open_market(book: empty_book(each(1, 2)), motion: :reduced)
   sights = ride_there_and_back(tab)
 
   // The comparison would mean nothing if these didn't change as the morning went on.
@@ -76,7 +72,7 @@ test "a bowl sees the same at every stop on the way back" {
 
 test "a rumor shrinks on the way back just as it grew" {
   set_time_limit(240s)
-  tab = open_without_motion()
+  tab = open_market(motion: :reduced)
   go_to(tab, "6:37")
   tab.click("Hop onto the fish rumor")
   wait(1s)
@@ -87,7 +83,7 @@ test "a rumor shrinks on the way back just as it grew" {
 
 test "between stops, the slider shows the same from either side" {
   set_time_limit(240s)
-  tab = open_with(book_after(3, 0))
+  tab = open_market(book: empty_book(3))
   times = ["6:10", "6:26", "6:41", "7:30"]
   sights = times.map(time => {
     go_to(tab, time)
@@ -105,9 +101,9 @@ test "a running clock rewinds to the same picture too" {
   set_time_limit(240s)
   tab = open_market()
   before = look(tab)
-  visitor.ride(tab, "Forward")
+  press_and_wait(tab, "Forward")
   expect tab.count(css("[data-thing=red_bowl] .noodles")) == 0
-  visitor.ride(tab, "Rewind")
+  press_and_wait(tab, "Rewind")
   expect_to_see(tab, before)
 }
 
@@ -115,7 +111,7 @@ test "a meeting that's pressed in the notes looks just as it does by the timelin
   set_time_limit(240s)
   tab = open_market()
   hop_at(tab, "7:03", "gold coin")
-  visitor.ride(tab, "Go to 7:13")
+  press_and_wait(tab, "Go to 7:13")
   wait(1s)
   by_the_timeline = look(tab)
 
@@ -129,7 +125,7 @@ test "a meeting that's pressed in the notes looks just as it does by the timelin
 
 test "pressing the meeting that she's already at only closes the notes" {
   set_time_limit(240s)
-  tab = open_without_motion()
+  tab = open_market(motion: :reduced)
   (before, notebook) = (look(tab), shown(tab, ".notebook"))
   go_to_meeting(tab, :red_bowl, "6:19")
   expect tab.count(css("dialog")) == 0 and shown(tab, ".notebook") == notebook
@@ -147,7 +143,7 @@ fn expect_all_in_frame(tab: BrowserTab) {
 }
 
 test "an upright tablet shows the whole of a rumor" {
-  tab = open_without_motion()
+  tab = open_market(motion: :reduced)
   tab.resize(1024, 1366)
   go_to(tab, "6:37")
   tab.click("Hop onto the fish rumor")
@@ -156,7 +152,7 @@ test "an upright tablet shows the whole of a rumor" {
 }
 
 test "a wide, low window shows the whole of the first bowl" {
-  tab = open_without_motion()
+  tab = open_market(motion: :reduced)
   tab.resize(1920, 540)
   expect_all_in_frame(tab)
 }
@@ -173,7 +169,7 @@ fn expect_framed_in_any_window(tab: BrowserTab, time: Str) {
 
 test "a window of any shape shows the camera's thing, its meeting and what's said" {
   set_time_limit(240s)
-  tab = open_without_motion()
+  tab = open_market(motion: :reduced)
 
   // The coin is in the nearest lane, first in hand and then stowed.
   tab.click("Hop onto the rosy coin")
@@ -191,8 +187,8 @@ test "a window of any shape shows the camera's thing, its meeting and what's sai
 
 test "every bubble names the person who hands the thing over, or whispers it" {
   set_time_limit(120s)
-  tab = open_without_motion()
-  if each(false, true) { visitor.hop_at(tab, "6:37", "fish rumor") }
+  tab = open_market(motion: :reduced)
+  if each(false, true) { hop_at(tab, "6:37", "fish rumor") }
   for n in 1..=tab.count(css(".mark")) {
     tab.click(css(".mark:nth-child({n})"))
     giver = shown(tab, ".riding p").replace("whispers", "hands").cut_text(" hands it").0
@@ -214,7 +210,7 @@ test "a cook who serves a garnish says the bowl's line, and it's the customer wh
     ("6:19", "plump lime", "Careful, it's hot!", "rosy coin", "Heng | Keep the change."),
     ("7:03", "dried chili", "Slurp as loud as you like.", "gold coin", "Fon | Daylight robbery!"),
   )
-  tab = open_without_motion()
+  tab = open_market(motion: :reduced)
   hop_at(tab, time, garnish)
   expect shown(tab, ".speech text") == "Mae Noi | {served}"
   wait(1s)
@@ -236,7 +232,7 @@ fn hop_by_the_ring(tab: BrowserTab, thing: Thing) {
 }
 
 test "two rumors from the next lane don't cover the red bowl's meeting on morning 15" {
-  tab = open_in_window(book_after(15, 0), 1280, 800)
+  tab = open_market(book: empty_book(15), motion: :reduced)
   hop_at(tab, "7:39", "brass coin")
   hop_at(tab, "7:45", "red bowl")
   go_to(tab, "8:01")
@@ -249,7 +245,7 @@ test "each ring takes a click at the crowded meetings of mornings 482 and 696" {
     (482, "7:33", Thing.red_bowl, [Thing.red_chili, Thing.brass_coin, Thing.foreign_coin].list()),
     (696, "7:15", Thing.red_chili, [Thing.rusty_coin].list()),
   )
-  tab = open_in_window(book_after(day, 0), 1280, 800)
+  tab = open_market(book: empty_book(day), motion: :reduced)
   var camera = first_noodles(day)
   travel_to(tab, edit camera, ridden)
   go_to(tab, time)
@@ -297,7 +293,7 @@ test "from either of two trades that overlap, hers is in front, and every ring t
   set_time_limit(240s)
   (day, width, height) =
     each((15, 1280, 800), (482, 320, 568), (696, 667, 375), (724, 412, 915), (794, 1920, 540))
-  tab = open_in_window(book_after(day, 6), width, height)
+  tab = open_market(book: book_after(day, 6), window: (width, height), motion: :reduced)
   var camera = first_noodles(day)
   meetings = crowded_meetings(camera.morning.value)
   expect not meetings.is_empty()

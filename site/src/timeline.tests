@@ -1,9 +1,9 @@
 import test_tabs { BrowserTab, css, wait }
 import ./game { first_noodles }
-import ./player { book_after }
+import ./player { empty_book }
 import ./ride { Ride }
 import ./things { Thing }
-import ./visitor { hop_at, open_in_window, press_middle, shown, travel_to }
+import ./visitor { go_to, hop_at, open_market, press_middle, shown, travel_to }
 
 with test_tabs
 
@@ -29,7 +29,7 @@ fn press_each_mark(tab: BrowserTab) -> List<Text> {
 
 test "the plump lime's marks for 6:15 and 6:19 stand side by side" {
   width = each(1280, 390)
-  tab = open_in_window(book_after(1, 0), width, 800)
+  tab = open_market(window: (width, 800), motion: :reduced)
   tab.click("Hop onto the plump lime")
   expect_side_by_side(tab, width)
   expect press_each_mark(tab) == ["6:03", "6:15", "6:19"]
@@ -37,7 +37,7 @@ test "the plump lime's marks for 6:15 and 6:19 stand side by side" {
 
 test "on a phone, each of the foreign coin's ten marks goes to its own time" {
   set_time_limit(120s)
-  tab = open_in_window(book_after(1, 0), 390, 800)
+  tab = open_market(window: (390, 800), motion: :reduced)
   hop_at(tab, "6:37", "fish rumor")
   hop_at(tab, "7:09", "foreign coin")
   expect_side_by_side(tab, 390)
@@ -46,7 +46,7 @@ test "on a phone, each of the foreign coin's ten marks goes to its own time" {
 }
 
 test "thirteen marks fit the narrowest phone" {
-  tab = open_in_window(book_after(104, 0), 320, 700)
+  tab = open_market(book: empty_book(104), window: (320, 700), motion: :reduced)
   hop_at(tab, "7:19", "lucky coin")
   expect tab.count(css(".mark")) == 13
   for time in ["7:17", "7:19", "7:21"] { expect tab.is_visible("Go to {time}") }
@@ -54,7 +54,7 @@ test "thirteen marks fit the narrowest phone" {
 }
 
 test "the marks stay put while the clock runs" {
-  tab = visitor.open_market()
+  tab = open_market()
   tab.resize(390, 800)
   before = tab.bounding_boxes(css(".mark, .stem"))
   tab.click("Forward")
@@ -97,7 +97,7 @@ fn expect_clear_marks(tab: BrowserTab, camera: Ride, width: Int, height: Int) {
 test "in any window, a morning's busiest thing has marks that can all be seen and pressed" {
   set_time_limit(240s)
   day = each(2, 3, 104, 568)
-  tab = open_in_window(book_after(day, 0), 1280, 800)
+  tab = open_market(book: empty_book(day), motion: :reduced)
   var camera = first_noodles(day)
   busiest = Thing.all.max_by(thing => camera.morning.handovers(thing).size)
   travel_to(tab, edit camera, busiest else panic("there are no things"))
@@ -108,7 +108,7 @@ test "in any window, a morning's busiest thing has marks that can all be seen an
 
 test "the mark for a meeting of six things fits too" {
   set_time_limit(120s)
-  tab = open_in_window(book_after(981, 0), 1280, 800)
+  tab = open_market(book: empty_book(981), motion: :reduced)
   var camera = first_noodles(981)
   travel_to(tab, edit camera, :sooty_coin)
   expect tab.count(css("[aria-label='Go to 6:43'] .thing-badge")) == 5
@@ -118,7 +118,7 @@ test "the mark for a meeting of six things fits too" {
 }
 
 test "the last mark is a handover with nothing to hop onto, and the morning ends after it" {
-  tab = visitor.open_without_motion()
+  tab = open_market(motion: :reduced)
   expect tab.attribute(css(".mark:last-child"), "data-tip") == "8:57: changes hands alone"
   tab.click(css(".mark:last-child"))
   expect shown(tab, ".riding p, .hops") == "Fon hands it to Tam. | Nothing to hop onto here."
@@ -130,9 +130,9 @@ test "the last mark is a handover with nothing to hop onto, and the morning ends
 }
 
 test "a screen reader is told the slider's time, and which thing the picture is seen from" {
-  tab = visitor.open_without_motion()
+  tab = open_market(motion: :reduced)
   tab.click("Hop onto the plump lime")
-  visitor.go_to(tab, "6:15")
+  go_to(tab, "6:15")
   expect tab.name_of(css(".stage > svg")) == "The market, as seen from the plump lime"
   expect tab.attribute("Time", "aria-valuetext") == "6:15"
 }

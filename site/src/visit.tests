@@ -3,7 +3,7 @@ import json
 import ./cast { Person }
 import ./journeys { Strand }
 import ./morning { Morning }
-import ./player { book_after, solve }
+import ./player { book_after, empty_book, solve }
 
 // Checks a postcard against the record and the cast, without the help of the quest's own code.
 fn expect_true(postcard: Postcard, record: Morning) {
@@ -30,8 +30,7 @@ fn expect_true(postcard: Postcard, record: Morning) {
 test "a morning has six true answers in order, with or without a reload after each" {
   set_time_limit(240s)
   (day, reloads) = (each(1..=100), each(false, true))
-  var book = Scrapbook()
-  book.turn_past(day - 1)
+  var book = empty_book(day)
   var visit = Visit(book)
   for theme in Theme.all {
     postcard = solve(edit visit)
@@ -61,8 +60,7 @@ fn stray(edit visit: Visit, handover: Int, onto: Int) -> Postcard? {
 
 test "on any day, the hints still lead to the answer after any wandering" (day: u32, moves: Moves) {
   set_time_limit(240s)
-  var book = Scrapbook()
-  book.turn_past(day)
+  var book = empty_book(Int(day) + 1)
   var visit = Visit(book)
   for move in moves + [Move.answer] {
     var earned: Postcard? = none
@@ -94,8 +92,7 @@ fn garnish_postcard(is_by_coin: Bool) -> Postcard {
 }
 
 fn thing_asked_on(day: Int, pasted: [Postcard]) -> Thing {
-  var book = Scrapbook()
-  book.turn_past(day - 1)
+  var book = empty_book(day)
   for postcard in pasted { book.paste(postcard) }
   Visit(book).game.quest?.thing else panic("there's no quest")
 }

@@ -1,22 +1,28 @@
 // The steps that the page tests share.
 import json
-import test_tabs { BrowserTab, becomes_true, css, open_blank_tab, open_tab }
+import test_tabs { BrowserTab, becomes_true, css, open_blank_tab }
 import ./chains
 import ./clock
 import ./ride { Ride }
 import ./scrapbook { Scrapbook }
 import ./things { Thing }
 
-pub fn open_market() -> BrowserTab {
-  tab = open_tab("/")
-  tab.set_frame_rate(10)
-  tab
-}
+// With reduced motion the clock jumps straight to each stop, which also makes for a quick test.
+pub type Motion = ordinary | reduced
 
-// Comes back to the market with this scrapbook already saved.
-pub fn open_with(book: Scrapbook) -> BrowserTab {
+// Opens the page in a new tab, after saving `book` if there is one. A window that's as small as a
+// phone's has a touch screen, for which the look makes its controls larger.
+pub fn open_market(
+  book: Scrapbook? = none,
+  window: (Int, Int) = (1280, 800),
+  motion: Motion = :ordinary,
+) -> BrowserTab {
+  (width, height) = window
   tab = open_blank_tab()
-  tab.store(:local, "scrapbook", json.encode(book))
+  if min(width, height) < 500 { tab.add_touch_screen() }
+  tab.resize(width, height)
+  tab.set_reduced_motion(motion == :reduced)
+  if book is some(saved) { tab.store(:local, "scrapbook", json.encode(saved)) }
   tab.visit("/")
   tab.set_frame_rate(10)
   tab
@@ -26,7 +32,7 @@ pub fn open_with(book: Scrapbook) -> BrowserTab {
 pub fn shown(tab: BrowserTab, selector: Str) -> Text { tab.texts(css(selector)).join(" | ") }
 
 // Presses a button that runs the clock, and waits until it stops.
-pub fn ride(tab: BrowserTab, button: Str) {
+pub fn press_and_wait(tab: BrowserTab, button: Str) {
   tab.click(button)
   expect becomes_true(30s, () => not tab.is_visible("Pause"))
 }
@@ -38,25 +44,6 @@ pub fn go_to(tab: BrowserTab, time: Str) {
   tab.type("Time", "{((hour - 6) * 60 + minute) * 1000}")
 }
 
-// The clock then jumps straight to each stop, which also makes for a quick test.
-pub fn open_without_motion() -> BrowserTab {
-  tab = open_market()
-  tab.set_reduced_motion(true)
-  tab
-}
-
-// Comes back with this scrapbook, without motion, in a window of this size. One that's as small as
-// a phone's has a touch screen, for which the look makes its controls larger.
-pub fn open_in_window(book: Scrapbook, width: Int, height: Int) -> BrowserTab {
-  tab = open_blank_tab()
-  if min(width, height) < 500 { tab.add_touch_screen() }
-  tab.resize(width, height)
-  tab.set_reduced_motion(true)
-  tab.store(:local, "scrapbook", json.encode(book))
-  tab.visit("/")
-  tab
-}
-
 pub fn hop_at(tab: BrowserTab, time: Str, thing: Str) {
   go_to(tab, time)
   tab.click("Hop onto the {thing}")
@@ -65,7 +52,7 @@ pub fn hop_at(tab: BrowserTab, time: Str, thing: Str) {
 // Answers the first morning's first quest, as its hints say to.
 pub fn answer_the_first_quest(tab: BrowserTab) {
   tab.click("Hop onto the plump lime")
-  for _ in 0..2 { ride(tab, "Rewind") }
+  for _ in 0..2 { press_and_wait(tab, "Rewind") }
 }
 
 // Hops along a chain of meetings to this thing. `camera` keeps track of where the page's is.
