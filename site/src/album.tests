@@ -1,12 +1,7 @@
-import test_tabs { BrowserTab, css }
-import ./visitor { answer_the_first_quest, go_to, kill_and_reopen, open_market, shown }
+import test_tabs { css }
+import ./visitor { kill_and_reopen, open_market, shown, trace_the_lime }
 
 with test_tabs
-
-fn trace_the_lime(tab: BrowserTab) {
-  tab.click("Hop onto the plump lime")
-  go_to(tab, "6:03")
-}
 
 test "an empty scrapbook says how to fill it" {
   tab = open_market()
@@ -78,7 +73,7 @@ test "a postcard outlasts a browser that's killed" {
 
 test "a scrapbook that can't be read carries on from its spare, with no message" {
   tab = open_market(motion: :reduced)
-  answer_the_first_quest(tab)
+  trace_the_lime(tab, using: :rewind)
   tab.store(:local, "scrapbook", "soggy")
   tab.reload()
   expect shown(tab, ".quest .eyebrow") == "Morning 1 · Quest 2 of 6"

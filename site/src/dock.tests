@@ -6,7 +6,8 @@ import ./game { first_noodles }
 import ./player { book_after }
 import ./things { Thing }
 import ./visitor {
-  ask_for_a_lead, follow_the_hints, go_to, hop_at, open_market, press_middle, shown, travel_to,
+  ask_for_a_lead, follow_the_hints, go_to, hop_at, open_market, press_middle, shown,
+  step_to_the_answer, travel_to,
 }
 
 with test_tabs
@@ -75,11 +76,12 @@ test "any window that's wider than tall shows all that's needed, at each step of
   tab = open_market(book: book_after(n + 1, 4 - n % 5), window: (width, height), motion: :reduced)
   for _ in 0..2 {
     if not tab.is_checked("Show the way") { tab.press("w") }
-    loop {
+    step_to_the_answer(tab, () => {
       expect_ready_to_play(tab, width, height)
-      if tab.count(css(".solved")) == 1 { break }
       tab.click(css(".hinted"))
-    }
+    })
+
+    expect_ready_to_play(tab, width, height)
 
     // Scrolling down to this button mustn't hide the next question.
     tab.scroll_by(css(".quest"), 0.0, 100.0)

@@ -2,7 +2,9 @@ import test_tabs { BrowserTab, css, wait }
 import ./cast { Person }
 import ./player { book_after, empty_book }
 import ./scrapbook { Scrapbook }
-import ./visitor { ask_for_a_lead, choose, go_to, go_to_meeting, hop_at, open_market, shown }
+import ./visitor {
+  ask_for_a_lead, choose, go_to_meeting, hop_at, open_market, shown, trace_the_lime,
+}
 
 with test_tabs
 
@@ -54,8 +56,7 @@ test "a hop notes all of the new thing's meetings at once" {
 test "the flags go with the clue, and come back for the next one" {
   set_time_limit(120s)
   tab = open_market(motion: :reduced)
-  tab.click("Hop onto the plump lime")
-  go_to(tab, "6:03")
+  trace_the_lime(tab)
   tab.press("n")
   expect tab.count(css(".entry")) == 11 and tab.count(css(".flag")) == 0
   tab.click("Close")

@@ -4,8 +4,7 @@ import ./player { book_after, empty_book }
 import ./postcards { Postcard }
 import ./scrapbook { Scrapbook }
 import ./visitor {
-  answer_the_first_quest, choose, follow_the_hints, go_to, hop_at, kill_and_reopen, open_market,
-  shown,
+  choose, follow_the_hints, hop_at, kill_and_reopen, open_market, shown, trace_the_lime,
 }
 
 with test_tabs
@@ -86,8 +85,7 @@ test "in an older scrapbook, the postcards' journeys count as ridden" {
 test "a thing that's ridden between quests makes no difference to the next one" {
   set_time_limit(120s)
   tab = open_market(motion: :reduced)
-  tab.click("Hop onto the plump lime")
-  go_to(tab, "6:03")
+  trace_the_lime(tab)
   if each(true, false) {
     for thing in ["sooty coin", "plump lime"] { hop_at(tab, "6:03", thing) }
   }
@@ -164,7 +162,7 @@ test "an older scrapbook gets a seal for a past morning whose journeys rode ever
 test "notes that can't be read begin again from the postcards' journeys, with no message" {
   set_time_limit(120s)
   tab = open_market(motion: :reduced)
-  answer_the_first_quest(tab)
+  trace_the_lime(tab, using: :rewind)
   tab.click("Hop onto the sooty coin")
   expect count(tab) == "Field notes (3 of 40)"
 

@@ -1,7 +1,9 @@
 // These tests follow leads.
 import test_tabs { BrowserTab, css, wait }
 import ./player { book_after }
-import ./visitor { ask_for_a_lead, choose, follow_the_hints, go_to, hop_at, open_market, shown }
+import ./visitor {
+  ask_for_a_lead, choose, follow_the_hints, go_to, hop_at, open_market, shown, trace_the_lime,
+}
 
 with test_tabs
 
@@ -63,8 +65,7 @@ test "Show the way takes a lead's place" {
 test "a lead replaces another, and ends on Stop, on W, on a reload or with another quest" {
   set_time_limit(120s)
   tab = open_market(motion: :reduced)
-  tab.click("Hop onto the plump lime")
-  go_to(tab, "6:03")
+  trace_the_lime(tab)
   ask_for_a_lead(tab, :sooty_coin)
   ask_for_a_lead(tab, :gold_coin)
   expect shown(tab, ".lead h2") == "Leading to the gold coin: 2 hops"

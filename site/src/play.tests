@@ -9,6 +9,7 @@ import ./ride { Ride }
 import ./scrapbook { Scrapbook }
 import ./visitor {
   follow_the_hints, go_to, kill_and_reopen, open_market, press_and_wait, shown, slide_to_the_answer,
+  trace_the_lime,
 }
 import ./words
 
@@ -50,8 +51,7 @@ test "on a later morning too, each quest begins just where the last one ended" {
 
 test "the next quest begins where the camera has wandered to, and stops its clock" {
   tab = open_market()
-  tab.click("Hop onto the plump lime")
-  go_to(tab, "6:03")
+  trace_the_lime(tab)
   tab.click("Hop onto the sooty coin")
   go_to(tab, "7:00")
   tab.click("Forward")
@@ -62,8 +62,7 @@ test "the next quest begins where the camera has wandered to, and stops its cloc
 
 test "after the last quest, the camera still hops and rides" {
   tab = open_market(book: book_after(1, 6))
-  tab.click("Hop onto the plump lime")
-  go_to(tab, "6:03")
+  trace_the_lime(tab)
   expect shown(tab, ".riding p") == "Fon hands it to Auntie Dao."
   expect tab.is_visible("Scrapbook (6)") and tab.count(css(".toast")) == 0
 }
@@ -183,8 +182,7 @@ test "tabs that answer different quests each add a postcard, even if one was asl
   var elsewhere = Scrapbook()
   elsewhere.paste(book_after(1, 2).postcards[1])
   tab.store(:local, "scrapbook", json.encode(elsewhere), is_heard: each(true, false))
-  tab.click("Hop onto the plump lime")
-  go_to(tab, "6:03")
+  trace_the_lime(tab)
   tab.click("Next quest")
   expect shown(tab, ".quest h2") == "Who made the bowl?"
   tab.reload()

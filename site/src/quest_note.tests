@@ -1,7 +1,7 @@
-import test_tabs { BrowserTab, becomes_true, css, wait }
+import test_tabs { becomes_true, css, wait }
 import ./visitor {
-  answer_the_first_quest, follow_the_hints, go_to, open_market, press_and_wait, shown,
-  slide_to_the_answer,
+  follow_the_hints, go_to, open_market, point_at_middle, press_and_wait, press_middle, shown,
+  slide_to_the_answer, trace_the_lime,
 }
 
 with test_tabs
@@ -96,8 +96,7 @@ test "the hints answer all six quests, and then there's another morning" {
 
 test "an answer is announced just once" {
   tab = open_market()
-  tab.click("Hop onto the plump lime")
-  go_to(tab, "6:03")
+  trace_the_lime(tab)
   expect tab.has_text(css(".toast"), "Found out! Fon grew the plump lime.")
   wait(10s)
   go_to(tab, "6:00")
@@ -125,20 +124,12 @@ test "W hides the way, and shows it again" {
   }
 }
 
-// This fails if something else is in the way, where a click would look for an edge that's free.
-fn point_at_the_lit_button(tab: BrowserTab) {
-  box = tab.bounding_box(css(".hinted"))
-  tab.point_at(css(".hinted"), box.width / 2.0, box.height / 2.0)
-}
-
 test "on a phone, the lit mark can be pressed from the one after it" {
   tab = open_market(motion: :reduced)
   tab.resize(390, 800)
   tab.click("Hop onto the rosy coin")
   go_to(tab, "6:25")
-  point_at_the_lit_button(tab)
-  tab.pointer_down()
-  tab.pointer_up()
+  press_middle(tab, css(".hinted"))
   expect shown(tab, ".clock") == "6:19"
 }
 
@@ -154,11 +145,11 @@ test "nothing covers the lit button, whichever mark the clock is at" {
     for n in 1..=tab.count(css(".mark")) {
       tab.press_in(css(".mark:nth-child({n})"), "enter")
       tab.hover(css(".mark:last-child"))
-      point_at_the_lit_button(tab)
+      point_at_middle(tab, css(".hinted"))
       expect tab.count(css(".hinted:hover")) == 1
 
       // It has to stay on top with the pointer on it, too.
-      point_at_the_lit_button(tab)
+      point_at_middle(tab, css(".hinted"))
     }
   }
 }
@@ -202,7 +193,7 @@ test "whatever is done while the message shows, it goes with its quest, and the 
 
 test "the second quest's hints run the coin forward, and only its last handover answers it" {
   tab = open_market(motion: :reduced)
-  answer_the_first_quest(tab)
+  trace_the_lime(tab, using: :rewind)
   tab.click("Next quest")
   tab.click("Show the way")
   expect shown(tab, ".clue")

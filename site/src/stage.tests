@@ -5,7 +5,9 @@ import ./morning { Beat, Morning, beats }
 import ./player { book_after, empty_book }
 import ./scene
 import ./things { Thing }
-import ./visitor { go_to, go_to_meeting, hop_at, open_market, press_and_wait, shown, travel_to }
+import ./visitor {
+  go_to, go_to_meeting, hop_at, open_market, press_and_wait, press_middle, shown, travel_to,
+}
 
 with test_tabs
 
@@ -222,12 +224,7 @@ test "a cook who serves a garnish says the bowl's line, and it's the customer wh
 fn hop_by_the_ring(tab: BrowserTab, thing: Thing) {
   // A second click that came at once could be taken for half of a double click.
   wait(1s)
-  stage = tab.bounding_box(css(".stage"))
-  ring = tab.bounding_box(css("[data-thing={thing.name}] .target"))
-  (x, y) = (ring.x + ring.width / 2.0, ring.y + ring.height / 2.0)
-  tab.point_at(css(".stage"), x - stage.x, y - stage.y)
-  tab.pointer_down()
-  tab.pointer_up()
+  press_middle(tab, css("[data-thing={thing.name}] .target"), within: css(".stage"))
   expect shown(tab, ".riding h2") == "Riding the {thing.title}"
 }
 

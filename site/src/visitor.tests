@@ -49,10 +49,15 @@ pub fn hop_at(tab: BrowserTab, time: Str, thing: Str) {
   tab.click("Hop onto the {thing}")
 }
 
-// Answers the first morning's first quest, as its hints say to.
-pub fn answer_the_first_quest(tab: BrowserTab) {
+pub type Control = slider | rewind
+
+// Answers the first morning's first quest at 6:03, where Fon hands the plump lime over.
+pub fn trace_the_lime(tab: BrowserTab, using: Control = :slider) {
   tab.click("Hop onto the plump lime")
-  for _ in 0..2 { press_and_wait(tab, "Rewind") }
+  match using {
+    :slider => go_to(tab, "6:03")
+    :rewind => for _ in 0..2 { press_and_wait(tab, "Rewind") }
+  }
 }
 
 // Hops along a chain of meetings to this thing. `camera` keeps track of where the page's is.
@@ -65,39 +70,44 @@ pub fn travel_to(tab: BrowserTab, edit camera: Ride, thing: Thing) {
   }
 }
 
-// This fails if something else is in the way, where a click would look for an edge that's free.
-pub fn press_middle(tab: BrowserTab, target: Str) {
-  box = tab.bounding_box(target)
-  tab.point_at(target, box.width / 2.0, box.height / 2.0)
+// Points at the middle of a target. This fails if something else is in the way, where a click would
+// look for an edge that's free. With `within`, any part of that larger element may be there.
+pub fn point_at_middle(tab: BrowserTab, target: Str, within: Str? = none) {
+  surface = within else target
+  (box, origin) = (tab.bounding_box(target), tab.bounding_box(surface))
+  tab.point_at(surface, box.x - origin.x + box.width / 2.0, box.y - origin.y + box.height / 2.0)
+}
+
+pub fn press_middle(tab: BrowserTab, target: Str, within: Str? = none) {
+  point_at_middle(tab, target, within: within)
   tab.pointer_down()
   tab.pointer_up()
 }
 
-// Presses whichever button is lit up, until the quest is answered.
-pub fn follow_the_hints(tab: BrowserTab) {
+// Turns on "Show the way", and takes steps until the quest is answered.
+pub fn step_to_the_answer(tab: BrowserTab, take_a_step: fn()) {
   if not tab.is_checked("Show the way") { tab.click("Show the way") }
   for _ in 0..30 {
     if tab.count(css(".solved")) == 1 { return }
-    tab.click(css(".hinted"))
+    take_a_step()
   }
 
   panic("the hints lead nowhere")
 }
 
+// Presses whichever button is lit up, which takes reduced motion.
+pub fn follow_the_hints(tab: BrowserTab) {
+  step_to_the_answer(tab, () => tab.click(css(".hinted")))
+}
+
 // Follows the hints by the slider, which needs no running clock.
 pub fn slide_to_the_answer(tab: BrowserTab) {
-  if not tab.is_checked("Show the way") { tab.click("Show the way") }
-  for _ in 0..30 {
-    if tab.count(css(".solved")) == 1 { return }
-    match shown(tab, ".hint").cut(',').0.split(' ').list() {
-      ["Go", "to", time] => go_to(tab, time)
-      ["Go", "forward", ..] => go_to(tab, "9:00")
-      ["Rewind", ..] => go_to(tab, "6:00")
-      else => tab.click(css(".hop.hinted"))
-    }
-  }
-
-  panic("the hints lead nowhere")
+  step_to_the_answer(tab, () => match shown(tab, ".hint").cut(',').0.split(' ').list() {
+    ["Go", "to", time] => go_to(tab, time)
+    ["Go", "forward", ..] => go_to(tab, "9:00")
+    ["Rewind", ..] => go_to(tab, "6:00")
+    else => tab.click(css(".hop.hinted"))
+  })
 }
 
 // A browser that's killed forgets its last minute of saves, except in `:unsent`. This forgets every
