@@ -1,3 +1,4 @@
+import ./player { follow_the_steps }
 import ./quest_words
 import ./samples { short_morning }
 
@@ -59,25 +60,12 @@ test "the way gets longer after a wrong hop, and shorter after a right one" {
   expect game.way.map(hop => hop.onto) == [:plump_lime]
 }
 
-fn follow_the_steps(edit game: Game, quest: Quest) {
-  for _ in 0..40 {
-    if quest.is_answered(game.ride) { return }
-    match game.next_step() else panic("there's no step") {
-      :go_to(hop) => game.seek(clock.middle_of(hop.beat))
-      :hop(thing) => game.hop(thing)
-      :run(direction) => game.seek(game.ride.next_stop(direction))
-    }
-  }
-
-  panic("the steps lead nowhere")
-}
-
 test "each of a morning's six quests is answered in par, and in sight of the person who's named" {
   var game = Game(first_noodles(each(1..=100)))
   for theme in Theme.all {
     game.set_quest([theme], [], [])
     quest = copy game.quest else panic("there's no quest")
-    follow_the_steps(edit game, quest)
+    _ = follow_the_steps(edit game)
     expect game.ride.legs().size == quest.par + 1
 
     record = game.ride.morning.value

@@ -1,21 +1,42 @@
 // Plays a visit without a page, by the same calls that the page makes.
 import ./clock
+import ./game { Game }
 import ./postcards { Postcard }
+import ./ride { Ride }
 import ./scrapbook { Scrapbook }
 import ./visit { Visit }
 
-// Does what each hint says, until the quest is answered.
-pub fn solve(edit visit: Visit) -> Postcard {
+// Does what each hint says, until the quest is answered. Returns where each one left the camera.
+pub fn follow_the_steps(edit game: Game) -> List<Ride> {
+  quest = copy game.quest else panic("there's no quest")
+  var stops = List<Ride>()
   for _ in 0..40 {
-    if visit.found is some(postcard) { return postcard }
-    _ = match visit.game.next_step() else panic("there's no quest") {
-      :go_to(hop) => visit.seek(clock.middle_of(hop.beat))
-      :hop(thing) => visit.hop(thing)
-      :run(direction) => visit.seek(visit.game.ride.next_stop(direction))
+    if quest.is_answered(game.ride) { return stops }
+    match game.next_step() else panic("there's no step") {
+      :go_to(hop) => game.seek(clock.middle_of(hop.beat))
+      :hop(thing) => game.hop(thing)
+      :run(direction) => game.seek(game.ride.next_stop(direction))
     }
+
+    stops.push(game.ride)
   }
 
   panic("the hints lead nowhere")
+}
+
+// Takes those same steps in a visit, and returns the postcard that they earn.
+pub fn solve(edit visit: Visit) -> Postcard {
+  var rehearsal = copy visit.game
+  for stop in follow_the_steps(edit rehearsal) {
+    _ = if stop.thing == visit.game.ride.thing {
+      visit.seek(stop.time)
+    } else {
+      visit.hop(stop.thing)
+    }
+  }
+
+  expect visit.game == rehearsal
+  visit.found else panic("the answer earned no postcard")
 }
 
 // The scrapbook of someone who has just begun this morning, and has no postcards.
