@@ -4,6 +4,6 @@ stet 56 sha384:658c0ceddce032c2ec93ad0d6c2df790ca35b82e3f3ce2910de0543e517042ed5
 limits site
   may connect to self
   // The stage and its art aren't listed, so they see the camera's ride but no other state.
-  only site/src/app, site/src/dock, site/src/timeline, site/src/notebook, site/src/quest_note, site/src/album, site/src/field_notes may use site/src/play.stet
+  only site/src/app, site/src/dock, site/src/timeline, site/src/sidebar, site/src/quest_card, site/src/album, site/src/field_notes may use site/src/play.stet
 
 ui site/

@@ -19,8 +19,8 @@
   display: grid;
   grid-template:
     "stage masthead" auto
-    "stage notebook" minmax(0, 1fr)
-    "dock notebook" auto
+    "stage sidebar" minmax(0, 1fr)
+    "dock sidebar" auto
     / minmax(0, 1fr) var(--column);
   height: 100dvh;
   min-height: 280px;
@@ -58,7 +58,7 @@ h3 {
   color: var(--chili);
 }
 
-.note {
+.paper {
   padding: 14px;
   border-radius: 6px;
   background: var(--paper);
@@ -178,7 +178,7 @@ h3 {
 @media (width < 667px) or (orientation: portrait) {
   .market {
     --column: 100%;
-    grid-template: "masthead" auto "stage" max(36svh, 45vw, 250px) "dock" auto "notebook" 1fr / minmax(0, 1fr);
+    grid-template: "masthead" auto "stage" max(36svh, 45vw, 250px) "dock" auto "sidebar" 1fr / minmax(0, 1fr);
     height: auto;
     min-height: 100dvh;
   }

@@ -7,13 +7,13 @@ import ./field_notes
 import ./leaflet { Leaflet }
 import ./play
 import ./postcards { Postcard }
-import ./quest_note { Answer }
+import ./quest_card { Answer }
 
 pub view Album() {
   var is_open = false
   live all = play.book.postcards
 
-  <section class="note album">
+  <section class="paper album">
     <div class="stamps" aria-hidden="true">
       for postcard in @all.filter(it => it.day == play.day) key postcard.theme {
         <span class="stamp earned"><Portrait person={postcard.answer}/></span>
@@ -63,7 +63,7 @@ view Seal(day: Int) {
 }
 
 view Pasted(postcard: Postcard) {
-  <article class="note postcard">
+  <article class="paper postcard">
     <p class="eyebrow">
       "Morning {postcard.day} · {postcard.hops().with_noun("hop", "hops")}"
       if postcard.hops() == postcard.par { <span class="shortest">" ★ shortest way"</span> }

@@ -9,7 +9,7 @@ import ./game
 import ./help { Help }
 import ./keys { Action }
 import ./market
-import ./notebook { Notebook }
+import ./sidebar { Sidebar }
 import ./play
 import ./shelf
 import ./stage { Stage }
@@ -19,7 +19,7 @@ import ./visit { Visit }
 // has to go through Visit's methods, which keep the morning and move the camera only at a meeting.
 claim never uses market.simulate except [Visit.new, game.reachable_on]
 claim never uses Visit.new except [play.visit, play.next_morning]
-claim never uses play.next_morning except [notebook.Farewell]
+claim never uses play.next_morning except [sidebar.Farewell]
 
 // The page saves only by adding to the scrapbook or the logbook, so no handler can replace them.
 claim never uses Storage.set except [shelf.add, shelf.add_to_log]
@@ -68,7 +68,7 @@ view Page() {
     </header>
     <Stage ride={play.camera} is_gliding={play.glide.running} on.hop={play.hop(value)}/>
     <Dock/>
-    <Notebook/>
+    <Sidebar/>
     <FieldNotes/>
     if @shows_help { <Help on.close={@shows_help = false}/> }
     <toasts.ToastList/>

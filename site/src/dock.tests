@@ -22,7 +22,7 @@ fn expect_inside(tab: BrowserTab, selector: Str, frame: BoundingBox) {
 // Each match is in the window, isn't cut off by a box that it's in, and has no message over it.
 fn expect_in_sight(tab: BrowserTab, selector: Str, width: Int, height: Int) {
   expect_inside(tab, selector, window_box(width, height))
-  for frame in [".stage", ".stage > svg", ".hops", ".notebook"] {
+  for frame in [".stage", ".stage > svg", ".hops", ".sidebar"] {
     framed = "{frame} :is({selector})"
     if tab.count(css(framed)) > 0 { expect_inside(tab, framed, tab.bounding_box(css(frame))) }
   }
@@ -184,12 +184,12 @@ fn expect_message_out_of_the_way(tab: BrowserTab, width: Int, height: Int) {
 
   picture = tab.bounding_box(css(".stage"))
   if picture.y < 0.0 or picture.y + picture.height > F64(height) { return }
-  for box in tab.bounding_boxes(css("button:not(.toast *, .notebook *), .timeline, .target")) {
+  for box in tab.bounding_boxes(css("button:not(.toast *, .sidebar *), .timeline, .target")) {
     expect not box.overlaps(message)
   }
 
   // She can scroll any of the column's buttons to any place in it.
-  expect not tab.bounding_box(css(".notebook")).overlaps(message)
+  expect not tab.bounding_box(css(".sidebar")).overlaps(message)
 }
 
 test "on an upright phone, the first answer's message is in sight, and covers no control" {

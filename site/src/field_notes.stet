@@ -89,7 +89,7 @@ view Entry(thing: Thing) {
 }
 
 view Details(thing: Thing) {
-  <section class="note details" aria-label="About the {thing.title}">
+  <section class="paper details" aria-label="About the {thing.title}">
     <h3 class="subject"><Badge thing={thing}/> "The {thing.title}"</h3>
     if thing == play.camera.thing {
       <p class="distance">"You're on it."</p>

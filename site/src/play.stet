@@ -1,7 +1,7 @@
 // The page's state, and everything that changes it.
 import widgets/toasts
 import ./clock { Direction, Time }
-import ./errand
+import ./pressed_meeting
 import ./game { Step, reachable_on, step_toward }
 import ./morning { Beat }
 import ./notes { Notes }
@@ -72,11 +72,11 @@ fn celebrate(postcard: Postcard) {
   var pasted = copy @book
   pasted.paste(postcard)
   shelf.add(pasted)
-  scroll_to_the_note()
+  scroll_sidebar_to_top()
   announce(postcard.solution)
 }
 
-// On a phone, the quest's note may be scrolled out of sight. A toast that has a button is the only
+// On a phone, the quest's card may be scrolled out of sight. A toast that has a button is the only
 // kind that can be taken back, which happens when this action is stopped or restarted.
 action announce(solution: Text) {
   restart if running
@@ -120,7 +120,7 @@ pub fn hop(onto: Thing) {
 
 pub fn go_to_meeting(thing: Thing, beat: Beat) {
   pause()
-  if errand.go_to_meeting(edit @visit, @ridden, thing, beat) is some(postcard) {
+  if pressed_meeting.go_to_meeting(edit @visit, @ridden, thing, beat) is some(postcard) {
     celebrate(postcard)
   }
 
@@ -128,7 +128,7 @@ pub fn go_to_meeting(thing: Thing, beat: Beat) {
 
   // Otherwise the focus would go back to the notes' button, and scroll a phone down to it.
   Window.focus("hops")
-  scroll_to_the_note()
+  scroll_sidebar_to_top()
   Window.scroll("html", 0, 0)
   Window.scroll_into_view("stage")
 }
@@ -169,7 +169,7 @@ pub fn lead_to(thing: Thing) {
 
   // Otherwise the focus would go back to the notes' button, which may be far from the lit one.
   Window.focus("lead")
-  scroll_to_the_note()
+  scroll_sidebar_to_top()
 
   // An upright phone shows the lead, and as much as it can of the controls and picture above it.
   Window.scroll("html", 0, 0)
@@ -195,8 +195,8 @@ fn begin_quest() {
   pause()
   @is_guided = false
   announce.stop()
-  scroll_to_the_note()
+  scroll_sidebar_to_top()
 }
 
 // A new question or answer is at the top of the column beside the picture.
-fn scroll_to_the_note() { Window.scroll("notebook", 0, 0) }
+fn scroll_sidebar_to_top() { Window.scroll("sidebar", 0, 0) }

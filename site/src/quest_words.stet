@@ -7,13 +7,13 @@ import ./rumors
 
 pub fn clue(quest: Quest) -> Text {
   time = clock.label(middle_of(quest.clue.beat))
-  errand = if quest.theme.direction == :backward {
+  which_way = if quest.theme.direction == :backward {
     "back to where it came from"
   } else {
     "on to where it ends up"
   }
 
-  "The {quest.thing.title} meets the {quest.clue.from.title} at {time}. Ride it {errand}."
+  "The {quest.thing.title} meets the {quest.clue.from.title} at {time}. Ride it {which_way}."
 }
 
 // If the quest is about a rumor, this is how it's told at the other end from the answer.

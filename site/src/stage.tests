@@ -128,9 +128,9 @@ test "a meeting that's pressed in the notes looks just as it does by the timelin
 test "pressing the meeting that she's already at only closes the notes" {
   set_time_limit(240s)
   tab = open_market(motion: :reduced)
-  (before, notebook) = (look(tab), shown(tab, ".notebook"))
+  (before, sidebar) = (look(tab), shown(tab, ".sidebar"))
   go_to_meeting(tab, :red_bowl, "6:19")
-  expect tab.count(css("dialog")) == 0 and shown(tab, ".notebook") == notebook
+  expect tab.count(css("dialog")) == 0 and shown(tab, ".sidebar") == sidebar
   expect_to_see(tab, before)
 }
 

@@ -3,13 +3,13 @@ import ./album { Album }
 import ./chart { Chart }
 import ./journeys
 import ./play
-import ./quest_note { QuestNote }
+import ./quest_card { QuestCard }
 import ./quest_words
 
-pub view Notebook() {
-  <aside class="notebook" id="notebook" tabindex="-1">
+pub view Sidebar() {
+  <aside class="sidebar" id="sidebar" tabindex="-1">
     <Lead/>
-    if play.game.quest is some(quest) { <QuestNote quest={quest}/> } else { <Farewell/> }
+    if play.game.quest is some(quest) { <QuestCard quest={quest}/> } else { <Farewell/> }
     <Journey/>
     <Album/>
   </aside>
@@ -19,7 +19,7 @@ view Lead() {
   goal = play.goal else return
   way = play.lead_way else return
 
-  <section class="note lead" id="lead" aria-live="polite" tabindex="-1">
+  <section class="paper lead" id="lead" aria-live="polite" tabindex="-1">
     <h2>"Leading to the {goal.title}: {way.size.with_noun("hop", "hops")}"</h2>
     <button class="small" on.click={play.stop_leading()}>"Stop"</button>
     if play.hint is some(step) { <p class="next-step">{quest_words.hint(step)}</p> }
@@ -27,7 +27,7 @@ view Lead() {
 }
 
 view Farewell() {
-  <section class="note farewell">
+  <section class="paper farewell">
     <p class="eyebrow">"Morning {play.day}"</p>
     <h2>
       match play.outlook {
@@ -54,7 +54,7 @@ view Farewell() {
 view Journey() {
   live strands = journeys.strands(play.camera)
 
-  <section class="note journey">
+  <section class="paper journey">
     <h2 class="eyebrow">"Your journey · {(@strands.size - 1).with_noun("hop", "hops")}"</h2>
     <Chart strands={@strands}/>
   </section>

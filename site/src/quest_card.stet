@@ -7,9 +7,9 @@ import ./postcards { Postcard }
 import ./quest_words
 import ./quests { Quest, Theme }
 
-pub view QuestNote(quest: Quest) {
+pub view QuestCard(quest: Quest) {
   <section
-    class="note quest"
+    class="paper quest"
     class.solved={play.found is not none}
     aria-live="polite"
     tabindex="-1"

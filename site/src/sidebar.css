@@ -1,5 +1,5 @@
-.notebook {
-  grid-area: notebook;
+.sidebar {
+  grid-area: sidebar;
   display: flex;
   flex-direction: column;
   gap: 14px;
@@ -48,14 +48,14 @@
 }
 
 @media (orientation: landscape) and (width >= 667px) and ((width < 860px) or (height < 520px)) {
-  .notebook {
+  .sidebar {
     gap: 8px;
     padding: 2px 8px 8px;
     font-size: 0.875rem;
     line-height: 1.3;
   }
 
-  .notebook > :global(.note) {
+  .sidebar > :global(.paper) {
     padding: 8px 10px;
   }
 }
