@@ -142,7 +142,7 @@ is only tested.
 ### Where the proofs stop
 
 They reach as far as `Visit`, the one value that holds a tab's morning, camera, quest and answer,
-what it has ridden and a lead's goal. The compiler also checks these limits on the page around it:
+what it has ridden and a lead's destination. The compiler also checks these limits on the page around it:
 
 - Only a page load and "Begin the next morning" open a morning (app.stet).
 - The picture can't read the real clock, random numbers or the state in play.stet (stage.stet and

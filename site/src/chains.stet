@@ -27,7 +27,7 @@ pub fn is_witnessed(
 }
 
 // The same as `leads`, with a witness at every hop.
-pub spec fn leads_in_sight(
+pub spec fn is_witnessed_chain(
   morning: Morning,
   witnesses: [Thing],
   from: Thing,
@@ -66,17 +66,17 @@ pub fn find_chain(morning: Morning, from: Thing, to: Thing, near: Beat) -> List<
   }
 
   prove every hops: List<Hop> {
-    leads(morning, from, hops, to) == leads_in_sight(morning, Thing.all, from, hops, to)
+    leads(morning, from, hops, to) == is_witnessed_chain(morning, Thing.all, from, hops, to)
   } by {
     is_its_own_witness(morning, from, hops, to)
   }
 
-  prove from != to or leads_in_sight(morning, Thing.all, from, List<Hop>(), to)
+  prove from != to or is_witnessed_chain(morning, Thing.all, from, List<Hop>(), to)
   find_witnessed_chain(morning, Thing.all, from, to, near)
 }
 
 proof fn is_its_own_witness(morning: Morning, from: Thing, hops: [Hop], to: Thing) {
-  claim leads(morning, from, hops, to) == leads_in_sight(morning, Thing.all, from, hops, to)
+  claim leads(morning, from, hops, to) == is_witnessed_chain(morning, Thing.all, from, hops, to)
 
   if hops.last() is some(last) {
     is_its_own_witness(morning, from, hops[..hops.size - 1], last.from)
@@ -111,12 +111,12 @@ pub fn find_witnessed_chain(
 ) -> List<Hop>? {
   claim if result is some(hops) { is_shortest(morning, witnesses, from, hops, to) }
   claim if result is none {
-    every hops: List<Hop> { not leads_in_sight(morning, witnesses, from, hops, to) }
+    every hops: List<Hop> { not is_witnessed_chain(morning, witnesses, from, hops, to) }
   }
 
   (reached, chains) = search(morning, witnesses, from, to, near)
   if reached.find(to) is some(n) { return chains[n] }
-  prove every hops: List<Hop> { not leads_in_sight(morning, witnesses, from, hops, to) } by {
+  prove every hops: List<Hop> { not is_witnessed_chain(morning, witnesses, from, hops, to) } by {
     stays_among(morning, witnesses, reached, from, hops, to)
   }
 
@@ -124,16 +124,16 @@ pub fn find_witnessed_chain(
 }
 
 // A breadth-first search, which returns the things that it reached and a chain to each. It stops
-// when it has reached `goal`, or else when they meet only each other.
+// when it has reached `stop_at`, or else when they meet only each other.
 fn search(
   morning: Morning,
   witnesses: [Thing],
   from: Thing,
-  goal: Thing?,
+  stop_at: Thing?,
   near: Beat,
 ) -> (List<Thing>, List<List<Hop>>) {
   claim result.0.has(from) and all_shortest(morning, witnesses, from, result.1, result.0)
-  claim (goal is some(to) and result.0.has(to))
+  claim (stop_at is some(to) and result.0.has(to))
     or every thing in result.0 { meets_only(morning, witnesses, thing, result.0) }
 
   var reached: List<Thing> = [from]
@@ -146,10 +146,10 @@ fn search(
     invariant reached.has(from) and all_shortest(morning, witnesses, from, chains, reached)
     invariant are_queued(chains, searched)
 
-    if goal is some(to) and reached.has(to) { break }
+    if stop_at is some(to) and reached.has(to) { break }
     prove every other: Thing {
       every hops: List<Hop> {
-        if leads_in_sight(morning, witnesses, from, hops, other) {
+        if is_witnessed_chain(morning, witnesses, from, hops, other) {
           reached.has(other) or hops.size > chains[searched].size
         }
       }
@@ -211,7 +211,7 @@ spec fn takes_at_least(
   count: Int,
 ) -> Bool {
   every hops: List<Hop> {
-    hops.size >= count or not leads_in_sight(morning, witnesses, from, hops, to)
+    hops.size >= count or not is_witnessed_chain(morning, witnesses, from, hops, to)
   }
 }
 
@@ -222,7 +222,7 @@ pub spec fn is_shortest(
   hops: [Hop],
   to: Thing,
 ) -> Bool {
-  leads_in_sight(morning, witnesses, from, hops, to)
+  is_witnessed_chain(morning, witnesses, from, hops, to)
     and takes_at_least(morning, witnesses, from, to, hops.size)
 }
 
@@ -267,7 +267,7 @@ proof fn lies_further(
   require reached.has(from) and all_shortest(morning, witnesses, from, chains, reached)
   require searched < reached.size and are_queued(chains, searched)
   require every n in 0..searched { meets_only(morning, witnesses, reached[n], reached) }
-  require leads_in_sight(morning, witnesses, from, hops, to)
+  require is_witnessed_chain(morning, witnesses, from, hops, to)
   claim reached.has(to) or hops.size > chains[searched].size
 
   if hops.last() is some(last) {
@@ -294,7 +294,7 @@ proof fn stays_among(
   to: Thing,
 ) {
   require group.has(from) and every thing in group { meets_only(morning, witnesses, thing, group) }
-  claim group.has(to) or not leads_in_sight(morning, witnesses, from, hops, to)
+  claim group.has(to) or not is_witnessed_chain(morning, witnesses, from, hops, to)
 
   if hops.last() is some(last) {
     stays_among(morning, witnesses, group, from, hops[..hops.size - 1], last.from)

@@ -45,7 +45,7 @@ table heading(kind: Kind) -> Str {
 }
 
 view Pages(subject: Thing) {
-  live known = Thing.all.filter(thing => play.field_notes.standing(thing) != :unknown)
+  live known = Thing.all.filter(thing => play.noted.standing(thing) != :unknown)
 
   <div class="field-notes">
     <div class="index" role="radiogroup" aria-label="Things">
@@ -65,7 +65,7 @@ view Pages(subject: Thing) {
 }
 
 view Entry(thing: Thing) {
-  live standing = play.field_notes.standing(thing)
+  live standing = play.noted.standing(thing)
   live is_in_clue = play.found is none
     and play.game.quest is some(quest)
     and (thing == quest.thing or thing == quest.clue.from)
@@ -98,13 +98,13 @@ view Details(thing: Thing) {
     }
     <h4 class="eyebrow">"Noted meetings"</h4>
     <ol class="meetings">
-      for beat in play.field_notes.meetings(thing) { <Meeting thing={thing} beat={beat}/> }
+      for beat in play.noted.meetings(thing) { <Meeting thing={thing} beat={beat}/> }
     </ol>
   </section>
 }
 
 view Way(to: Thing) {
-  if play.field_notes.way(play.camera.thing, to) is some(hops) {
+  if play.noted.way(play.camera.thing, to) is some(hops) {
     <div class="distance">
       <strong>"{hops.size.with_noun("hop", "hops")} away"</strong>
       <button class="primary" on.click={close_and_lead_to(to)}>"Lead me there"</button>
@@ -127,7 +127,7 @@ view Meeting(thing: Thing, beat: Beat) {
       on.click={close_and_go_to(thing, beat)}
     >
       <span class="line" id="meeting-{beat}">
-        <Line beat={beat} things={play.field_notes.morning.met_by(beat, thing)}/>
+        <Line beat={beat} things={play.noted.morning.met_by(beat, thing)}/>
       </span>
       <Icon name={icons.arrow_right}/>
     </button>

@@ -60,7 +60,7 @@ test "the way gets longer after a wrong hop, and shorter after a right one" {
   expect game.way.map(hop => hop.onto) == [:plump_lime]
 }
 
-test "each of a morning's six quests is answered in par, and in sight of the person who's named" {
+test "each of a morning's six quests is answered in par, at a handover of the person who's named" {
   var game = Game(first_noodles(each(1..=100)))
   for theme in Theme.all {
     game.set_quest([theme], [], [])

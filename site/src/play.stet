@@ -33,13 +33,13 @@ live ridden_before =
   @book.things_ridden(@day) + Thing.all.filter(thing => shelf.log.has_ridden(@day, thing))
 
 pub live ridden = Thing.all.filter(thing => @visit.ridden.has(thing) or @ridden_before.has(thing))
-pub live field_notes = Notes { morning: @camera.morning, ridden: @ridden }
+pub live noted = Notes { morning: @camera.morning, ridden: @ridden }
 pub live seals = shelf.log.seals()
 
 // The way reads only these and the notes, so that it isn't searched for again in every frame.
 live riding = @camera.thing
-pub live goal = @visit.goal
-pub live lead_way = if @goal is some(thing) { @field_notes.way(@riding, thing) } else { none }
+pub live destination = @visit.destination
+pub live lead_way = if @destination is some(thing) { @noted.way(@riding, thing) } else { none }
 
 // The button to light. There's never a lead while the quest's way is being shown.
 pub live hint: Step? = if @lead_way is some([next, ..]) {

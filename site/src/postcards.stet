@@ -44,7 +44,7 @@ pub fn earned(game: Game, day: Int) -> Postcard? {
 
   quest = try game.quest
   if not quest.is_answered(game.ride) { return none }
-  proof quests.answers_only_in_sight(quest, game.ride)
+  proof quests.is_never_answered_early(quest, game.ride)
   morning = game.ride.morning.value
   Postcard {
     day,

@@ -25,7 +25,7 @@ fn route(notes: Notes, from: Thing, to: Thing, near: Beat) -> List<Hop>? {
   }
 
   prove from != to
-    or chains.leads_in_sight(notes.morning.value, notes.ridden, from, List<Hop>(), to)
+    or chains.is_witnessed_chain(notes.morning.value, notes.ridden, from, List<Hop>(), to)
   noted = find_witnessed_chain(notes.morning.value, notes.ridden, from, to, near)
   if noted is none { find_chain(notes.morning.value, from, to, near) } else { noted }
 }
@@ -41,7 +41,8 @@ pub fn go_to_meeting(edit visit: Visit, ridden: [Thing], thing: Thing, beat: Bea
 
   claim visit.day == before.day and identical(visit.game.ride.morning, before.game.ride.morning)
   claim visit.game.quest == before.game.quest
-  claim visit.goal == if before.goal == visit.game.ride.thing { none } else { before.goal }
+  claim visit.destination
+    == if before.destination == visit.game.ride.thing { none } else { before.destination }
 
   // No answer is lost, or given twice, and nothing that's been ridden is forgotten.
   claim if before.found is none {
@@ -59,7 +60,7 @@ pub fn go_to_meeting(edit visit: Visit, ridden: [Thing], thing: Thing, beat: Bea
 
   notes = Notes { morning: visit.game.ride.morning, ridden }
   hops = try route(notes, visit.game.ride.thing, thing, beat)
-  (goal, was_answered) = (copy visit.goal, visit.found is not none)
+  (destination, was_answered) = (copy visit.destination, visit.found is not none)
   for n, hop in hops {
     // The hops that are left lead on from the camera's thing, so none of them is refused.
     invariant leads(notes.morning.value, visit.game.ride.thing, hops[n..], thing)
@@ -73,6 +74,6 @@ pub fn go_to_meeting(edit visit: Visit, ridden: [Thing], thing: Thing, beat: Bea
   _ = visit.seek(middle_of(beat))
 
   // Passing over a lead's thing on the way to another isn't arriving.
-  visit.lead_to(goal)
+  visit.lead_to(destination)
   if was_answered { none } else { visit.found }
 }

@@ -44,9 +44,9 @@ test "a lead goes on if she only passes over its thing" {
   _ = press(edit visit, :fish_rumor, 6, 37)
   expect journey(visit)
     == "red bowl to 7:03, gold coin to 7:03, red bowl to 6:37, fish rumor to 6:37"
-  expect visit.goal == :red_bowl
+  expect visit.destination == :red_bowl
   _ = press(edit visit, :red_bowl, 6, 7)
-  expect visit.goal is none
+  expect visit.destination is none
 }
 
 // On morning 103, the pink lotus and the copper coin meet only each other.

@@ -110,12 +110,12 @@ fn quest_for(ride: Ride, theme: Theme, thing: Thing) -> Quest? {
 }
 
 // The handover that shows the answer, which is the thing's first or its last.
-pub fn Quest.goal(self, morning: Morning) -> Beat? {
+pub fn Quest.answering_beat(self, morning: Morning) -> Beat? {
   handovers = morning.handovers(@thing)
   if @theme.direction == :backward { handovers.first() } else { handovers.last() }
 }
 
-fn Quest.is_given_away(self, morning: Morning) -> Bool { @goal(morning) == @clue.beat }
+fn Quest.is_given_away(self, morning: Morning) -> Bool { @answering_beat(morning) == @clue.beat }
 
 // Who holds the thing at dawn, or at closing time.
 pub fn Quest.answer(self, morning: Morning) -> Person {
@@ -142,7 +142,7 @@ pub proof fn ends_with_the_answer(quest: Quest, ride: Ride) {
 
 // A quest never counts as answered too soon. The person who's named has the camera's thing, or is
 // handing it over at this very moment.
-pub proof fn answers_only_in_sight(quest: Quest, ride: Ride) {
+pub proof fn is_never_answered_early(quest: Quest, ride: Ride) {
   require quest.is_answered(ride)
 
   claim ride.thing == quest.thing and ride.is_with(quest.answer(ride.morning.value))

@@ -16,11 +16,11 @@ pub view Sidebar() {
 }
 
 view Lead() {
-  goal = play.goal else return
+  destination = play.destination else return
   way = play.lead_way else return
 
   <section class="paper lead" id="lead" aria-live="polite" tabindex="-1">
-    <h2>"Leading to the {goal.title}: {way.size.with_noun("hop", "hops")}"</h2>
+    <h2>"Leading to the {destination.title}: {way.size.with_noun("hop", "hops")}"</h2>
     <button class="small" on.click={play.stop_leading()}>"Stop"</button>
     if play.hint is some(step) { <p class="next-step">{quest_words.hint(step)}</p> }
   </section>

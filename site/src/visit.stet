@@ -18,7 +18,7 @@ pub type Visit {
   pub readonly ridden: List<Thing>,
   pub readonly reachable: List<Thing>,
   // The thing that she's being led to.
-  pub readonly goal: Thing? = none,
+  pub readonly destination: Thing? = none,
 }
   claim @game.ride.morning.value == market.simulate(@day)
   claim if @found is some(postcard) {
@@ -50,7 +50,7 @@ pub type Visit {
   }
   claim every method { @reachable == old @reachable }
   // A lead ends on arrival.
-  claim @goal != @game.ride.thing
+  claim @destination != @game.ride.thing
 
 // A postcard names everyone who held its thing, which gives away any other question about it. So a
 // quest is about such a thing only if all that it could be about have postcards that morning.
@@ -67,7 +67,7 @@ spec fn has_postcard(book: Scrapbook, day: Int, thing: Thing) -> Bool {
 
 // Opens the scrapbook's latest morning, as both a reload and "Begin the next morning" do.
 pub fn Visit.new(book: Scrapbook) -> Visit {
-  claim result.day == book.day and result.found is none and result.goal is none
+  claim result.day == book.day and result.found is none and result.destination is none
   claim if result.game.quest is some(quest) { not book.has(book.day, quest.theme) }
   claim repeats_only_if_it_must(result.game, book, book.day)
   claim if result.game.quest is none {
@@ -100,7 +100,7 @@ pub fn Visit.seek(edit self, time: Time) -> Postcard? {
   claim @game.ride.time == time and @game.ride.thing == old @game.ride.thing
   claim @game.quest == old @game.quest
   claim if old @found is none { result == @found } else { result is none and @found == old @found }
-  claim @goal == old @goal and @ridden == old @ridden
+  claim @destination == old @destination and @ridden == old @ridden
 
   @game.seek(time)
   look_for_answer(@game, @day, edit @found)
@@ -111,11 +111,15 @@ pub fn Visit.hop(edit self, onto: Thing) -> Postcard? {
   claim if old @game.ride.is_meeting(onto) { @game.ride.thing == onto }
   claim @game.quest == old @game.quest
   claim if old @found is none { result == @found } else { result is none and @found == old @found }
-  claim if old @goal != @game.ride.thing { @goal == old @goal } else { @goal is none }
+  claim if old @destination != @game.ride.thing {
+    @destination == old @destination
+  } else {
+    @destination is none
+  }
 
   @game.hop(onto)
   if not @ridden.has(@game.ride.thing) { @ridden.push(@game.ride.thing) }
-  if @goal == @game.ride.thing { @goal = none }
+  if @destination == @game.ride.thing { @destination = none }
   look_for_answer(@game, @day, edit @found)
 }
 
@@ -126,17 +130,17 @@ fn look_for_answer(game: Game, day: Int, edit found: Postcard?) -> Postcard? {
 }
 
 // Starts a lead in place of any other, or with none, stops it.
-pub fn Visit.lead_to(edit self, goal: Thing?) {
-  claim @goal == goal or goal == @game.ride.thing
-  claim identical(self, Visit { ..old self, goal: @goal })
+pub fn Visit.lead_to(edit self, destination: Thing?) {
+  claim @destination == destination or destination == @game.ride.thing
+  claim identical(self, Visit { ..old self, destination: @destination })
 
-  @goal = if goal == @game.ride.thing { none } else { goal }
+  @destination = if destination == @game.ride.thing { none } else { destination }
 }
 
 pub fn Visit.next_quest(edit self, book: Scrapbook) {
   claim @game.ride.thing == old @game.ride.thing and @game.ride.time == old @game.ride.time
   claim @found is none
-  claim if @game.quest is none { @goal == old @goal } else { @goal is none }
+  claim if @game.quest is none { @destination == old @destination } else { @destination is none }
   claim if @game.quest is some(quest) { not book.has(@day, quest.theme) }
   claim repeats_only_if_it_must(@game, book, @day)
   claim if @game.quest is none {
@@ -149,7 +153,7 @@ pub fn Visit.next_quest(edit self, book: Scrapbook) {
   prove every thing: Thing { traced.has(thing) == has_postcard(book, @day, thing) }
   @game.set_quest(book.themes_left(@day), traced, book.things_ridden(@day))
   @found = none
-  if @game.quest is not none { @goal = none }
+  if @game.quest is not none { @destination = none }
 }
 
 // What's left of the morning, from where the camera is now. A quest is never about the camera's own
