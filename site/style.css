@@ -130,7 +130,7 @@ h3 {
   line-height: 1.2;
 }
 
-/* "Found out!" has a blank button only so that it can be taken back (see `play.announce`). */
+/* "Found out!" has a blank button only so that it can be taken back (see found_out.stet). */
 .toast button:empty {
   display: none;
 }

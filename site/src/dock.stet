@@ -4,6 +4,7 @@ import page
 import ./art/thing { Badge }
 import ./clock { Direction }
 import ./game { Step }
+import ./landmarks { Landmark }
 import ./play
 import ./timeline { Timeline }
 import ./words
@@ -31,7 +32,7 @@ pub view Dock() {
 view Hops() {
   live others = play.camera.within_reach()
 
-  <div class="hops" id="hops" tabindex="-1">
+  <div class="hops" id={Landmark.hops.name} tabindex="-1">
     <p>
       if @others.is_empty() { "Nothing to hop onto here." } else { "Hop onto" }
     </p>
@@ -57,7 +58,8 @@ view ScrollToLitHop() {
       row = rect else return
       start = page.rect(".hops > p") else return
       lit = page.rect(".hop.hinted") else return
-      Window.scroll("hops", (lit.x - start.x - (row.width - lit.width) / 2.0).to_int_clamped(), 0)
+      left = lit.x - start.x - (row.width - lit.width) / 2.0
+      Window.scroll(Landmark.hops.name, left.to_int_clamped(), 0)
     })
   }
 }

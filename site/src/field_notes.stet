@@ -2,6 +2,7 @@
 import icons { Icon }
 import ./art/thing { Badge }
 import ./clock { middle_of }
+import ./landmarks
 import ./leaflet { Leaflet }
 import ./morning { Beat }
 import ./play
@@ -15,14 +16,18 @@ pub fn open() {
   @chosen = play.camera.thing
 }
 
+// Both ways out move the focus. It would otherwise go back to the notes' button, which may be far
+// from what she needs next, and scroll a phone down to it.
 fn close_and_lead_to(thing: Thing) {
   @chosen = none
   play.lead_to(thing)
+  landmarks.turn_to(:lead, focus: :lead)
 }
 
 fn close_and_go_to(thing: Thing, beat: Beat) {
   @chosen = none
   play.go_to_meeting(thing, beat)
+  landmarks.turn_to(:stage, focus: :hops)
 }
 
 pub view FieldNotes() {

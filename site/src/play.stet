@@ -1,8 +1,9 @@
 // The page's state, and everything that changes it.
-import widgets/toasts
 import ./clock { Direction, Time }
 import ./pressed_meeting
+import ./found_out
 import ./game { Step, reachable_on, step_toward }
+import ./landmarks
 import ./morning { Beat }
 import ./notes { Notes }
 import ./postcards { Postcard }
@@ -72,16 +73,8 @@ fn celebrate(postcard: Postcard) {
   var pasted = copy @book
   pasted.paste(postcard)
   shelf.add(pasted)
-  scroll_sidebar_to_top()
-  announce(postcard.solution)
-}
-
-// On a phone, the quest's card may be scrolled out of sight. A toast that has a button is the only
-// kind that can be taken back, which happens when this action is stopped or restarted.
-action announce(solution: Text) {
-  restart if running
-
-  _ = await toasts.show_with_button("Found out! {solution}", "", kind: :success, duration: 5s)
+  landmarks.scroll_sidebar_to_top()
+  found_out.announce(postcard.solution)
 }
 
 pub fn pause() { @trip = none }
@@ -125,12 +118,6 @@ pub fn go_to_meeting(thing: Thing, beat: Beat) {
   }
 
   keep_notes()
-
-  // Otherwise the focus would go back to the notes' button, and scroll a phone down to it.
-  Window.focus("hops")
-  scroll_sidebar_to_top()
-  Window.scroll("html", 0, 0)
-  Window.scroll_into_view("stage")
 }
 
 fn keep_notes() {
@@ -166,14 +153,6 @@ pub fn set_guided(wanted: Bool) {
 pub fn lead_to(thing: Thing) {
   @is_guided = false
   @visit.lead_to(thing)
-
-  // Otherwise the focus would go back to the notes' button, which may be far from the lit one.
-  Window.focus("lead")
-  scroll_sidebar_to_top()
-
-  // An upright phone shows the lead, and as much as it can of the controls and picture above it.
-  Window.scroll("html", 0, 0)
-  Window.scroll_into_view("lead")
 }
 
 pub fn stop_leading() { @visit.lead_to(none) }
@@ -194,9 +173,6 @@ pub fn next_morning() {
 fn begin_quest() {
   pause()
   @is_guided = false
-  announce.stop()
-  scroll_sidebar_to_top()
+  found_out.take_back()
+  landmarks.scroll_sidebar_to_top()
 }
-
-// A new question or answer is at the top of the column beside the picture.
-fn scroll_sidebar_to_top() { Window.scroll("sidebar", 0, 0) }

@@ -2,12 +2,13 @@
 import ./album { Album }
 import ./chart { Chart }
 import ./journeys
+import ./landmarks { Landmark }
 import ./play
 import ./quest_card { QuestCard }
 import ./quest_words
 
 pub view Sidebar() {
-  <aside class="sidebar" id="sidebar" tabindex="-1">
+  <aside class="sidebar" id={Landmark.sidebar.name} tabindex="-1">
     <Lead/>
     if play.game.quest is some(quest) { <QuestCard quest={quest}/> } else { <Farewell/> }
     <Journey/>
@@ -19,7 +20,7 @@ view Lead() {
   destination = play.destination else return
   way = play.lead_way else return
 
-  <section class="paper lead" id="lead" aria-live="polite" tabindex="-1">
+  <section class="paper lead" id={Landmark.lead.name} aria-live="polite" tabindex="-1">
     <h2>"Leading to the {destination.title}: {way.size.with_noun("hop", "hops")}"</h2>
     <button class="small" on.click={play.stop_leading()}>"Stop"</button>
     if play.hint is some(step) { <p class="next-step">{quest_words.hint(step)}</p> }

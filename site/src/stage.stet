@@ -6,6 +6,7 @@ import ./art/thing { Picture }
 import ./art/water { Water }
 import ./clock
 import ./geometry { Point }
+import ./landmarks { Landmark }
 import ./ride { Ride }
 import ./scene { Prop, Scene }
 import ./things { Thing }
@@ -22,7 +23,7 @@ pub view Stage(ride: Ride, is_gliding: Bool, on.hop: Thing) {
 
   live seen = Scene(ride)
 
-  <div class="stage" id="stage" class.gliding={is_gliding}>
+  <div class="stage" id={Landmark.stage.name} class.gliding={is_gliding}>
     <svg
       viewBox="-660 -300 1320 600"
       preserveAspectRatio="xMidYMid slice"
