@@ -168,8 +168,8 @@ It's all in site/src.
 | The rules | `morning`, `canal`, `clock`, `chains`, `ride`, `trip`, `quests`, `game`, `notes`, `visit`, `pressed_meeting` |
 | The simulation | `market`, `dawn`, `deals`, `steering`, and the tables in `cast`, `things` and `rumors` |
 | From the record to pictures and words | `geometry`, `scene`, `spacing`, `journeys`, `words`, `quest_words` |
-| The state, and what's saved | `play`, `postcards`, `scrapbook`, `logbook`, `shelf` |
-| The views | `app`, `stage`, `dock`, `timeline`, `sidebar`, `quest_card`, `chart`, `album`, `field_notes`, `help`, `keys`, `leaflet` and art/ |
+| The state, and what's saved | `play`, `playback`, `postcards`, `scrapbook`, `logbook`, `shelf` |
+| The views | `app`, `stage`, `dock`, `timeline`, `sidebar`, `quest_card`, `chart`, `album`, `field_notes`, `help`, `keys`, `leaflet`, `found_out`, `landmarks` and art/ |
 
 The tests name events of several mornings, so a change to the simulation means updating them. The
 timeline measures its row, so the page tests all need Chromium. They can't force colors, so

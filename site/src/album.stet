@@ -6,6 +6,7 @@ import ./chart { Chart }
 import ./field_notes
 import ./leaflet { Leaflet }
 import ./play
+import ./playback
 import ./postcards { Postcard }
 import ./quest_card { Answer }
 
@@ -24,7 +25,7 @@ pub view Album() {
       <button
         class="open-scrapbook"
         on.click={
-          play.pause()
+          playback.pause()
           play.log_older_journeys()
           @is_open = true
         }

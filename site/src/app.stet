@@ -9,9 +9,10 @@ import ./game
 import ./help { Help }
 import ./keys { Action }
 import ./market
-import ./sidebar { Sidebar }
 import ./play
+import ./playback
 import ./shelf
+import ./sidebar { Sidebar }
 import ./stage { Stage }
 import ./visit { Visit }
 
@@ -32,7 +33,7 @@ var shows_help = false
 
 fn perform(wanted: Action) {
   match wanted {
-    :run(direction) => play.toggle(direction)
+    :run(direction) => playback.toggle(direction)
     :hop => Window.focus_match(".hop", 0)
     :guide => play.set_guided(not play.is_guided)
     :notes => field_notes.open()
@@ -41,7 +42,7 @@ fn perform(wanted: Action) {
 }
 
 fn show_help() {
-  play.pause()
+  playback.pause()
   @shows_help = true
 }
 
@@ -66,7 +67,7 @@ view Page() {
         "Your camera can only ride on things. When two meet in someone's hands, hop across, and run time either way."
       </p>
     </header>
-    <Stage ride={play.camera} is_gliding={play.glide.running} on.hop={play.hop(value)}/>
+    <Stage ride={play.camera} is_gliding={playback.glide.running} on.hop={play.hop(value)}/>
     <Dock/>
     <Sidebar/>
     <FieldNotes/>

@@ -6,6 +6,7 @@ import ./clock { Direction }
 import ./game { Step }
 import ./landmarks { Landmark }
 import ./play
+import ./playback
 import ./timeline { Timeline }
 import ./words
 
@@ -67,11 +68,11 @@ view ScrollToLitHop() {
 view Run(direction: Direction) {
   <button
     class="run primary"
-    class.hinted={play.hint == Step.run(direction) and play.heading is none}
+    class.hinted={play.hint == Step.run(direction) and playback.heading is none}
     disabled={play.camera.next_stop(direction) == play.camera.time}
-    on.click={play.toggle(direction)}
+    on.click={playback.toggle(direction)}
   >
-    if play.heading == direction {
+    if playback.heading == direction {
       <Icon name={icons.pause}/>
       "Pause"
     } else if direction == :backward {

@@ -6,13 +6,14 @@ import ./landmarks
 import ./leaflet { Leaflet }
 import ./morning { Beat }
 import ./play
+import ./playback
 import ./things { Kind, Thing }
 
 // The notes are open for as long as a thing is chosen in them.
 var chosen: Thing? = none
 
 pub fn open() {
-  play.pause()
+  playback.pause()
   @chosen = play.camera.thing
 }
 

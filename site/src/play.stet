@@ -1,15 +1,15 @@
 // The page's state, and everything that changes it.
-import ./clock { Direction, Time }
-import ./pressed_meeting
+import ./clock { Time }
 import ./found_out
 import ./game { Step, reachable_on, step_toward }
 import ./landmarks
 import ./morning { Beat }
 import ./notes { Notes }
+import ./playback
 import ./postcards { Postcard }
+import ./pressed_meeting
 import ./shelf
 import ./things { Thing }
-import ./trip { Trip }
 import ./visit { Visit }
 
 pub live book = shelf.book
@@ -17,13 +17,11 @@ pub live book = shelf.book
 // Each tab keeps its own visit, so that another tab can't change the morning under the camera.
 var visit = Visit(@book)
 pub var is_guided = @book.postcards.is_empty()
-var trip: Trip? = none
 
 pub live day = @visit.day
 pub live game = @visit.game
 pub live found = @visit.found
 pub live camera = @game.ride
-pub live heading = @trip.map(it => it.direction(@camera.time))
 pub live quest_step = if @is_guided and @found is none { @game.next_step() } else { none }
 pub live themes_left = @book.themes_left(@day)
 pub live outlook = @visit.outlook(@book)
@@ -49,23 +47,8 @@ pub live hint: Step? = if @lead_way is some([next, ..]) {
   @quest_step
 }
 
-task run_clock {
-  run while @trip is not none
-
-  var last_frame = await Window.next_frame()
-  loop {
-    now = await Window.next_frame()
-    current = copy @trip else return
-
-    // A hidden tab gets no frames, so a long gap counts as a short one.
-    time = current.advance(@camera, min(now - last_frame, 100.0))
-    last_frame = now
-    if time == current.to { pause() }
-    show(time)
-  }
-}
-
-fn show(time: Time) {
+// This leaves a running clock running, so the controls go through playback.stet.
+pub fn seek(time: Time) {
   if @visit.seek(time) is some(postcard) { celebrate(postcard) }
 }
 
@@ -77,42 +60,16 @@ fn celebrate(postcard: Postcard) {
   found_out.announce(postcard.solution)
 }
 
-pub fn pause() { @trip = none }
-
-pub fn scrub(time: Time) {
-  pause()
-  show(time)
-}
-
-fn set_out(to: Time, is_rushed: Bool) {
-  if Window.matches_media("(prefers-reduced-motion: reduce)") {
-    scrub(to)
-  } else {
-    @trip = Trip { to, is_rushed }
-  }
-}
-
-// Runs the clock to the thing's next handover, or pauses it if it's already running that way.
-pub fn toggle(direction: Direction) {
-  if @heading == direction {
-    pause()
-  } else {
-    set_out(@camera.next_stop(direction), is_rushed: false)
-  }
-}
-
-pub fn rush_to(time: Time) { set_out(time, is_rushed: true) }
-
 pub fn hop(onto: Thing) {
   if not @camera.is_meeting(onto) { return }
-  pause()
+  playback.pause()
   if @visit.hop(onto) is some(postcard) { celebrate(postcard) }
   keep_notes()
-  glide()
+  playback.glide()
 }
 
 pub fn go_to_meeting(thing: Thing, beat: Beat) {
-  pause()
+  playback.pause()
   if pressed_meeting.go_to_meeting(edit @visit, @ridden, thing, beat) is some(postcard) {
     celebrate(postcard)
   }
@@ -136,13 +93,6 @@ pub action log_older_journeys() {
     await sleep(50ms)
     shelf.add_to_log(earlier, things, reachable_on(earlier))
   }
-}
-
-// While this runs, the picture slides over to the new thing, where otherwise it would cut.
-pub action glide() {
-  restart if running
-
-  await sleep(350ms)
 }
 
 pub fn set_guided(wanted: Bool) {
@@ -171,7 +121,7 @@ pub fn next_morning() {
 }
 
 fn begin_quest() {
-  pause()
+  playback.pause()
   @is_guided = false
   found_out.take_back()
   landmarks.scroll_sidebar_to_top()

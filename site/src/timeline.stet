@@ -5,6 +5,7 @@ import ./art/thing { Badge }
 import ./clock { Time, middle_of }
 import ./morning { Beat }
 import ./play
+import ./playback
 import ./ride { Ride }
 import ./spacing { Span }
 
@@ -57,10 +58,10 @@ pub view Timeline() {
       max={clock.closing}
       step={clock.ticks_per_minute}
       value={clock.reading(play.camera.time)}
-      on.pointerdown={play.pause()}
+      on.pointerdown={playback.pause()}
       on.keydown.left={event.stop_propagation()}
       on.keydown.right={event.stop_propagation()}
-      on.input={play.scrub(value)}
+      on.input={playback.scrub(value)}
     />
     <div class="hours" aria-hidden="true">
       for time in 0..=clock.closing by 60 * clock.ticks_per_minute {
@@ -89,7 +90,7 @@ view Mark(beat: Beat, place: Span) {
     aria-label="Go to {clock.label(@time)}"
     class.current={play.camera.handover() == beat}
     data-tip="{clock.label(@time)}: {@company}"
-    on.click={play.rush_to(@time)}
+    on.click={playback.rush_to(@time)}
   >
     for other in @others { <Badge thing={other}/> }
   </button>
