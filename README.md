@@ -168,7 +168,7 @@ It's all in site/src.
 | The rules | `morning`, `canal`, `clock`, `chains`, `ride`, `trip`, `quests`, `game`, `notes`, `visit`, `pressed_meeting` |
 | The simulation | `market`, `dawn`, `deals`, `steering`, and the tables in `cast`, `things` and `rumors` |
 | From the record to pictures and words | `geometry`, `scene`, `spacing`, `journeys`, `words`, `quest_words` |
-| The state, and what's saved | `play`, `playback`, `postcards`, `scrapbook`, `logbook`, `shelf` |
+| The state, and what's saved | `play`, `playback`, `note_keeping`, `postcards`, `scrapbook`, `logbook`, `shelf` |
 | The views | `app`, `stage`, `dock`, `timeline`, `sidebar`, `quest_card`, `chart`, `album`, `field_notes`, `help`, `keys`, `leaflet`, `found_out`, `landmarks` and art/ |
 
 The tests name events of several mornings, so a change to the simulation means updating them. The

@@ -5,6 +5,7 @@ import ./art/thing { Badge }
 import ./chart { Chart }
 import ./field_notes
 import ./leaflet { Leaflet }
+import ./note_keeping
 import ./play
 import ./playback
 import ./postcards { Postcard }
@@ -26,7 +27,7 @@ pub view Album() {
         class="open-scrapbook"
         on.click={
           playback.pause()
-          play.log_older_journeys()
+          note_keeping.log_older_journeys()
           @is_open = true
         }
       >
@@ -35,15 +36,15 @@ pub view Album() {
       </button>
       <button class="open-notes" on.click={field_notes.open()}>
         <Icon name={icons.notebook_pen}/>
-        "Field notes ({play.ridden.size} of {play.reachable.size})"
+        "Field notes ({play.noted.ridden.size} of {play.reachable.size})"
       </button>
     </div>
   </section>
   if @is_open {
     <Leaflet title="Scrapbook of journeys" is_wide={true} on.close={@is_open = false}>
-      if not play.seals.is_empty() {
+      if not note_keeping.seals.is_empty() {
         <ul class="seals">
-          for day in play.seals { <Seal day={day}/> }
+          for day in note_keeping.seals { <Seal day={day}/> }
         </ul>
       } else if @all.is_empty() {
         <p>"There's nothing here yet. Answer a quest, and its journey is pasted in."</p>

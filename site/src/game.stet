@@ -24,10 +24,7 @@ pub fn first_noodles(day: Int) -> Ride {
 }
 
 // All that can be ridden on a morning. This doesn't give out the morning, so it can't open one.
-pub fn reachable_on(day: Int) -> List<Thing> {
-  ride = first_noodles(day)
-  chains.reachable(ride.morning.value, ride.thing)
-}
+pub fn reachable_on(day: Int) -> List<Thing> { first_noodles(day).reachable() }
 
 pub fn Game.new(take ride: Ride) -> Game { Game { ride, quest: none, way: [] } }
 

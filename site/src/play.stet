@@ -1,9 +1,12 @@
-// The page's state, and everything that changes it.
+// This tab's visit, what follows from it, and the moves that change it. The running clock is in
+// playback.stet, and what's saved is in shelf.stet. Whether a dialog is open is kept by the file
+// that draws it: app.stet, album.stet or field_notes.stet.
 import ./clock { Time }
 import ./found_out
-import ./game { Step, reachable_on, step_toward }
+import ./game { Step, step_toward }
 import ./landmarks
 import ./morning { Beat }
+import ./note_keeping
 import ./notes { Notes }
 import ./playback
 import ./postcards { Postcard }
@@ -27,13 +30,13 @@ pub live themes_left = @book.themes_left(@day)
 pub live outlook = @visit.outlook(@book)
 pub live reachable = @visit.reachable
 
-// In an older scrapbook, the postcards' journeys are all that tells what was ridden.
-live ridden_before =
-  @book.things_ridden(@day) + Thing.all.filter(thing => shelf.log.has_ridden(@day, thing))
+// This is apart from `noted`, so that the scrapbook isn't gone through again in every frame.
+live saved_as_ridden = note_keeping.saved_as_ridden(@day)
 
-pub live ridden = Thing.all.filter(thing => @visit.ridden.has(thing) or @ridden_before.has(thing))
-pub live noted = Notes { morning: @camera.morning, ridden: @ridden }
-pub live seals = shelf.log.seals()
+pub live noted = Notes {
+  morning: @camera.morning,
+  ridden: Thing.all.filter(thing => @visit.ridden.has(thing) or @saved_as_ridden.has(thing)),
+}
 
 // The way reads only these and the notes, so that it isn't searched for again in every frame.
 live riding = @camera.thing
@@ -64,35 +67,17 @@ pub fn hop(onto: Thing) {
   if not @camera.is_meeting(onto) { return }
   playback.pause()
   if @visit.hop(onto) is some(postcard) { celebrate(postcard) }
-  keep_notes()
+  note_keeping.save(@day, @noted.ridden, @reachable)
   playback.glide()
 }
 
 pub fn go_to_meeting(thing: Thing, beat: Beat) {
   playback.pause()
-  if pressed_meeting.go_to_meeting(edit @visit, @ridden, thing, beat) is some(postcard) {
+  if pressed_meeting.go_to_meeting(edit @visit, @noted.ridden, thing, beat) is some(postcard) {
     celebrate(postcard)
   }
 
-  keep_notes()
-}
-
-fn keep_notes() {
-  if @ridden.all(thing => shelf.log.has_ridden(@day, thing)) { return }
-  shelf.add_to_log(@day, @ridden, @reachable)
-}
-
-// The journeys in an older scrapbook may have earned seals by themselves. Finding out takes a
-// simulation of each morning, so it's done once, and the page is free between mornings.
-pub action log_older_journeys() {
-  skip if running
-
-  for earlier in Set.of(@book.postcards.map(postcard => postcard.day)) {
-    things = @book.things_ridden(earlier)
-    if things.all(thing => shelf.log.has_ridden(earlier, thing)) { continue }
-    await sleep(50ms)
-    shelf.add_to_log(earlier, things, reachable_on(earlier))
-  }
+  note_keeping.save(@day, @noted.ridden, @reachable)
 }
 
 pub fn set_guided(wanted: Bool) {

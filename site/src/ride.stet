@@ -49,6 +49,9 @@ pub fn Ride.within_reach(self) -> List<Thing> {
   if clock.hands_are_joined(@time) { @morning.met_by(beat_at(@time), @thing) } else { [] }
 }
 
+// All that the camera could get to from here, by any number of hops.
+pub fn Ride.reachable(self) -> List<Thing> { chains.reachable(@morning.value, @thing) }
+
 pub fn Ride.is_meeting(self, other: Thing) -> Bool {
   clock.hands_are_joined(@time) and @morning.meet(beat_at(@time), @thing, other)
 }

@@ -62,7 +62,8 @@ pub fn Scrapbook.things_traced(self, day: Int) -> List<Thing> {
   @postcards.filter(postcard => postcard.day == day).map(postcard => postcard.thing)
 }
 
-pub fn Scrapbook.things_ridden(self, day: Int) -> List<Thing> {
+// The things that were ridden on the way to the morning's answers.
+pub fn Scrapbook.things_in_journeys(self, day: Int) -> List<Thing> {
   @postcards
     .filter(postcard => postcard.day == day)
     .flat_map(postcard => postcard.strands.map(strand => strand.thing))

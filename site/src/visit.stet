@@ -88,7 +88,7 @@ pub fn Visit.new(book: Scrapbook) -> Visit {
     game: Game(ride),
     found: none,
     ridden: [ride.thing],
-    reachable: chains.reachable(ride.morning.value, ride.thing),
+    reachable: ride.reachable(),
   }
 
   visit.next_quest(book)
@@ -151,7 +151,7 @@ pub fn Visit.next_quest(edit self, book: Scrapbook) {
 
   traced = book.things_traced(@day)
   prove every thing: Thing { traced.has(thing) == has_postcard(book, @day, thing) }
-  @game.set_quest(book.themes_left(@day), traced, book.things_ridden(@day))
+  @game.set_quest(book.themes_left(@day), traced, book.things_in_journeys(@day))
   @found = none
   if @game.quest is not none { @destination = none }
 }
