@@ -71,10 +71,16 @@ spec fn takes_at_least(
   }
 }
 
-// A chain with the fewest hops.
+// A chain with the fewest hops. Where two things meet more than once, it hops nearest to `near`.
 pub fn find_chain(morning: Morning, from: Thing, to: Thing, near: Beat) -> List<Hop>? {
   claim if result is some(hops) { leads(morning, from, hops, to) }
   claim if result is some(hops) { hops.is_empty() == (from == to) }
+  claim if result is some(hops) {
+    every other: List<Hop> {
+      hops.size <= other.size or not leads(morning, from, other, to)
+    }
+  }
+
   claim if result is none {
     every hops: List<Hop> { not leads(morning, from, hops, to) }
   }
@@ -85,11 +91,10 @@ pub fn find_chain(morning: Morning, from: Thing, to: Thing, near: Beat) -> List<
     is_its_own_witness(morning, from, hops, to)
   }
 
-  prove from != to or is_witnessed_chain(morning, Thing.all, from, List<Hop>(), to)
   find_witnessed_chain(morning, Thing.all, from, to, near)
 }
 
-// A chain with the fewest hops by witnessed meetings alone.
+// The same as `find_chain`, by witnessed meetings alone.
 pub fn find_witnessed_chain(
   morning: Morning,
   witnesses: [Thing],
@@ -98,12 +103,17 @@ pub fn find_witnessed_chain(
   near: Beat,
 ) -> List<Hop>? {
   claim if result is some(hops) { is_shortest(morning, witnesses, from, hops, to) }
+  claim if result is some(hops) { hops.is_empty() == (from == to) }
   claim if result is none {
     every hops: List<Hop> { not is_witnessed_chain(morning, witnesses, from, hops, to) }
   }
 
-  (reached, chains) = search(morning, witnesses, from, to, near)
-  if reached.find(to) is some(n) { return chains[n] }
+  // A thing is no hops from itself. The prover has to be shown that chain, to see that a shortest
+  // one is empty too.
+  prove from != to or is_witnessed_chain(morning, witnesses, from, List<Hop>(), to)
+
+  reached = search(morning, witnesses, from, to, near)
+  if reached.first_where(it => it.thing == to) is some(found) { return found.chain }
   prove every hops: List<Hop> { not is_witnessed_chain(morning, witnesses, from, hops, to) } by {
     stays_among(morning, witnesses, reached, from, hops, to)
   }
@@ -117,14 +127,16 @@ pub fn reachable(morning: Morning, from: Thing) -> List<Thing> {
     result.has(thing) == any hops: List<Hop> { leads(morning, from, hops, thing) }
   }
 
-  (reached, chains) = search(morning, Thing.all, from, none, 0)
-  prove every n in 0..reached.size { leads(morning, from, chains[n], reached[n]) }
+  reached = search(morning, Thing.all, from, none, 0)
+  prove every found in reached { leads(morning, from, found.chain, found.thing) }
   prove every thing: Thing {
-    every hops: List<Hop> { reached.has(thing) or not leads(morning, from, hops, thing) }
+    every hops: List<Hop> {
+      includes(reached, thing) or not leads(morning, from, hops, thing)
+    }
   } by {
     is_its_own_witness(morning, from, hops, thing)
     stays_among(morning, Thing.all, reached, from, hops, thing)
   }
 
-  Thing.all.filter(thing => reached.has(thing))
+  Thing.all.filter(thing => includes(reached, thing))
 }

@@ -24,8 +24,6 @@ fn route(notes: Notes, from: Thing, to: Thing, near: Beat) -> List<Hop>? {
     }
   }
 
-  prove from != to
-    or chains.is_witnessed_chain(notes.morning.value, notes.ridden, from, List<Hop>(), to)
   noted = find_witnessed_chain(notes.morning.value, notes.ridden, from, to, near)
   if noted is none { find_chain(notes.morning.value, from, to, near) } else { noted }
 }

@@ -1,83 +1,88 @@
 // The search beneath the calls in chains.stet, and then what its proof needs.
 part of chains
 
-// A breadth-first search, which returns the things that it reached and a chain to each. It stops
-// when it has reached `stop_at`, or else when they meet only each other.
+// A thing that the search has reached, and a shortest chain to it.
+data Reached { thing: Thing, chain: List<Hop> }
+
+fn includes(reached: [Reached], thing: Thing) -> Bool { reached.any(it => it.thing == thing) }
+
+// A breadth-first search. It stops when it has reached `stop_at`, or else when the things that it
+// has reached meet only each other.
 fn search(
   morning: Morning,
   witnesses: [Thing],
   from: Thing,
   stop_at: Thing?,
   near: Beat,
-) -> (List<Thing>, List<List<Hop>>) {
-  claim result.0.has(from) and all_shortest(morning, witnesses, from, result.1, result.0)
-  claim (stop_at is some(to) and result.0.has(to))
-    or every thing in result.0 { meets_only(morning, witnesses, thing, result.0) }
+) -> List<Reached> {
+  claim includes(result, from) and all_shortest(morning, witnesses, from, result)
+  claim (stop_at is some(to) and includes(result, to))
+    or every found in result { meets_only(morning, witnesses, found.thing, result) }
 
-  var reached: List<Thing> = [from]
-  var chains: List<List<Hop>> = [[]]
+  var reached: List<Reached> = [Reached { thing: from, chain: [] }]
   var searched = 0
   while searched < reached.size {
-    invariant every n in 0..searched { meets_only(morning, witnesses, reached[n], reached) }
+    invariant every n in 0..searched { meets_only(morning, witnesses, reached[n].thing, reached) }
 
     // Nearer things are searched from first, so the first chain to reach a thing is a shortest one.
-    invariant reached.has(from) and all_shortest(morning, witnesses, from, chains, reached)
-    invariant are_queued(chains, searched)
+    invariant includes(reached, from) and all_shortest(morning, witnesses, from, reached)
+    invariant are_queued(reached, searched)
 
-    if stop_at is some(to) and reached.has(to) { break }
+    if stop_at is some(to) and includes(reached, to) { break }
     prove every other: Thing {
       every hops: List<Hop> {
         if is_witnessed_chain(morning, witnesses, from, hops, other) {
-          reached.has(other) or hops.size > chains[searched].size
+          includes(reached, other) or hops.size > reached[searched].chain.size
         }
       }
     } by {
-      lies_further(morning, witnesses, from, chains, reached, searched, hops, other)
+      lies_further(morning, witnesses, from, reached, searched, hops, other)
     }
 
-    reach_further(morning, witnesses, from, searched, near, edit reached, edit chains)
+    reach_further(morning, witnesses, from, searched, near, edit reached)
     searched += 1
   }
 
-  (reached, chains)
+  reached
 }
 
-// Adds each thing that `reached[n]` meets and that's new to the search, with a chain to it.
+// Adds each thing that `reached[n]` meets and that's new to the search.
 fn reach_further(
   morning: Morning,
   witnesses: [Thing],
   from: Thing,
   n: Int,
   near: Beat,
-  edit reached: List<Thing>,
-  edit chains: List<List<Hop>>,
+  edit reached: List<Reached>,
 ) {
-  proved require 0 <= n < reached.size and all_shortest(morning, witnesses, from, chains, reached)
+  proved require 0 <= n < reached.size and all_shortest(morning, witnesses, from, reached)
   proved require every other: Thing {
-    reached.has(other) or takes_at_least(morning, witnesses, from, other, chains[n].size + 1)
+    includes(reached, other)
+      or takes_at_least(morning, witnesses, from, other, reached[n].chain.size + 1)
   }
 
-  claim all_shortest(morning, witnesses, from, chains, reached)
+  claim all_shortest(morning, witnesses, from, reached)
   claim reached.size >= old reached.size and reached[..old reached.size] == old reached
-  claim every m in 0..chains.size {
-    chains[m].size
-      == if m < old chains.size { (old chains)[m].size } else { old chains[n].size + 1 }
+  claim every m in (old reached.size)..reached.size {
+    reached[m].chain.size == old reached[n].chain.size + 1
   }
 
-  claim meets_only(morning, witnesses, old reached[n], reached)
+  claim meets_only(morning, witnesses, old reached[n].thing, reached)
 
-  here = reached[n]
+  here = reached[n].thing
   for at, onto in Thing.all {
     invariant every other in Thing.all[..at] {
       every beat: Beat {
-        reached.has(other) or not is_witnessed(morning, witnesses, beat, here, other)
+        includes(reached, other) or not is_witnessed(morning, witnesses, beat, here, other)
       }
     }
 
-    if reached.has(onto) { continue }
+    if includes(reached, onto) { continue }
     beat = nearest_meeting(morning, witnesses, here, onto, near) else continue
-    chains.push(chains[n] + [Hop { beat, from: here, onto }])
-    reached.push(onto)
+    reached.push(Reached {
+      thing: onto,
+      chain: reached[n].chain + [Hop { beat, from: here, onto }],
+    })
   }
 }
 
@@ -103,25 +108,28 @@ spec fn all_shortest(
   morning: Morning,
   witnesses: [Thing],
   from: Thing,
-  chains: [List<Hop>],
-  ends: [Thing],
+  reached: [Reached],
 ) -> Bool {
-  chains.size == ends.size
-    and every n in 0..ends.size { is_shortest(morning, witnesses, from, chains[n], ends[n]) }
+  every found in reached {
+    is_shortest(morning, witnesses, from, found.chain, found.thing)
+  }
 }
 
 // The chains that are still to be searched from are in order of length, and differ by a hop at
 // most.
-spec fn are_queued(chains: [List<Hop>], searched: Size) -> Bool {
-  every later in searched..chains.size {
-    every earlier in searched..later { 0 <= chains[later].size - chains[earlier].size <= 1 }
+spec fn are_queued(reached: [Reached], searched: Size) -> Bool {
+  every later in searched..reached.size {
+    every earlier in searched..later {
+      0 <= reached[later].chain.size - reached[earlier].chain.size <= 1
+    }
   }
 }
 
-spec fn meets_only(morning: Morning, witnesses: [Thing], thing: Thing, group: [Thing]) -> Bool {
+// All that the thing meets before a witness is in the group.
+spec fn meets_only(morning: Morning, witnesses: [Thing], thing: Thing, group: [Reached]) -> Bool {
   every other: Thing {
     every beat: Beat {
-      group.has(other) or not is_witnessed(morning, witnesses, beat, thing, other)
+      includes(group, other) or not is_witnessed(morning, witnesses, beat, thing, other)
     }
   }
 }
@@ -131,29 +139,19 @@ proof fn lies_further(
   morning: Morning,
   witnesses: [Thing],
   from: Thing,
-  chains: [List<Hop>],
-  reached: [Thing],
+  reached: [Reached],
   searched: Size,
   hops: [Hop],
   to: Thing,
 ) {
-  require reached.has(from) and all_shortest(morning, witnesses, from, chains, reached)
-  require searched < reached.size and are_queued(chains, searched)
-  require every n in 0..searched { meets_only(morning, witnesses, reached[n], reached) }
+  require includes(reached, from) and all_shortest(morning, witnesses, from, reached)
+  require searched < reached.size and are_queued(reached, searched)
+  require every n in 0..searched { meets_only(morning, witnesses, reached[n].thing, reached) }
   require is_witnessed_chain(morning, witnesses, from, hops, to)
-  claim reached.has(to) or hops.size > chains[searched].size
+  claim includes(reached, to) or hops.size > reached[searched].chain.size
 
   if hops.last() is some(last) {
-    lies_further(
-      morning,
-      witnesses,
-      from,
-      chains,
-      reached,
-      searched,
-      hops[..hops.size - 1],
-      last.from,
-    )
+    lies_further(morning, witnesses, from, reached, searched, hops[..hops.size - 1], last.from)
   }
 }
 
@@ -161,13 +159,14 @@ proof fn lies_further(
 proof fn stays_among(
   morning: Morning,
   witnesses: [Thing],
-  group: [Thing],
+  group: [Reached],
   from: Thing,
   hops: [Hop],
   to: Thing,
 ) {
-  require group.has(from) and every thing in group { meets_only(morning, witnesses, thing, group) }
-  claim group.has(to) or not is_witnessed_chain(morning, witnesses, from, hops, to)
+  require includes(group, from)
+  require every found in group { meets_only(morning, witnesses, found.thing, group) }
+  claim includes(group, to) or not is_witnessed_chain(morning, witnesses, from, hops, to)
 
   if hops.last() is some(last) {
     stays_among(morning, witnesses, group, from, hops[..hops.size - 1], last.from)
