@@ -62,6 +62,8 @@ pub fn go_to_meeting(edit visit: Visit, ridden: [Thing], thing: Thing, beat: Bea
   for n, hop in hops {
     // The hops that are left lead on from the camera's thing, so none of them is refused.
     invariant leads(notes.morning.value, visit.game.ride.thing, hops[n..], thing)
+
+    // If she's already on the thing, there are no hops to change anything.
     invariant n > 0 or identical(visit, before)
 
     proof chains.starts_with_a_meeting(notes.morning.value, visit.game.ride.thing, hops[n..], thing)

@@ -22,11 +22,14 @@ fn search(
   var reached: List<Reached> = [Reached { thing: from, chain: [] }]
   var searched = 0
   while searched < reached.size {
+    // Whatever a thing meets has been reached, once that thing has been searched from.
     invariant every n in 0..searched { meets_only(morning, witnesses, reached[n].thing, reached) }
 
-    // Nearer things are searched from first, so the first chain to reach a thing is a shortest one.
-    invariant includes(reached, from) and all_shortest(morning, witnesses, from, reached)
+    // Nearer things are searched from first.
     invariant are_queued(reached, searched)
+
+    // So the first chain to reach a thing is a shortest one.
+    invariant includes(reached, from) and all_shortest(morning, witnesses, from, reached)
 
     if stop_at is some(to) and includes(reached, to) { break }
     prove every other: Thing {
@@ -125,7 +128,7 @@ spec fn are_queued(reached: [Reached], searched: Size) -> Bool {
   }
 }
 
-// All that the thing meets before a witness is in the group.
+// All that's at the thing's witnessed meetings is in the group.
 spec fn meets_only(morning: Morning, witnesses: [Thing], thing: Thing, group: [Reached]) -> Bool {
   every other: Thing {
     every beat: Beat {
