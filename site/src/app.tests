@@ -197,18 +197,6 @@ test "the keys still work once the focused button has been disabled" {
   expect shown(tab, ".clock") == "6:07"
 }
 
-test "a crowded meeting fits the window, and leaves the picture its size" {
-  tab = open_market()
-  tab.resize(each(360, 900, 1280), 720)
-  picture = tab.bounding_box(css(".stage"))
-  go_to(tab, "6:37")
-  tab.click("Hop onto the fish rumor")
-  go_to(tab, "7:09")
-  expect tab.count(css(".hop")) == 3
-  expect tab.bounding_box(css(".stage")) == picture
-  expect not tab.overflows_horizontally(css("html"))
-}
-
 test "the page stands up to random clicks, keys and reloads" {
   set_time_limit(240s)
   tab = open_market()

@@ -1,7 +1,7 @@
-import test_tabs { becomes_true, css, wait }
+import test_tabs { becomes_true, css }
 import ./visitor {
   follow_the_hints, go_to, open_market, point_at_middle, press_and_wait, press_middle, shown,
-  slide_to_the_answer, trace_the_lime,
+  trace_the_lime,
 }
 
 with test_tabs
@@ -56,7 +56,7 @@ test "the next quest begins a new journey from where the camera is, with no hint
 }
 
 // Each quest's quoted rumor, the handover that it ends at, and its answer.
-const first_morning: List<(Text, Text, Text)> = [
+pub const first_morning: List<(Text, Text, Text)> = [
   ("", "Fon hands it to Auntie Dao.", "Fon grew the plump lime."),
   ("", "Mali hands it to Heng.", "The sooty coin ends up with Heng."),
   ("", "Pim hands it to Big Lek.", "Pim made the blue bowl."),
@@ -92,15 +92,6 @@ test "the hints answer all six quests, and then there's another morning" {
   follow_the_hints(tab)
   tab.click("Scrapbook (7)")
   expect shown(tab, ".postcard .eyebrow").starts_with("Morning 2 · 1 hop")
-}
-
-test "an answer is announced just once" {
-  tab = open_market()
-  trace_the_lime(tab)
-  expect tab.has_text(css(".toast"), "Found out! Fon grew the plump lime.")
-  wait(10s)
-  go_to(tab, "6:00")
-  expect tab.count(css(".toast")) == 0
 }
 
 test "a hop that lands on the answer finds it at once" {
@@ -151,43 +142,6 @@ test "nothing covers the lit button, whichever mark the clock is at" {
       // It has to stay on top with the pointer on it, too.
       point_at_middle(tab, css(".hinted"))
     }
-  }
-}
-
-test "quick answers show one message at a time, which goes when the next quest is asked for" {
-  set_time_limit(240s)
-  tab = open_market(motion: :reduced)
-  for (_, _, solution) in first_morning {
-    follow_the_hints(tab)
-    expect tab.count(css(".toast")) == 1 and tab.has_text(css(".toast"), "Found out! {solution}")
-    tab.click(css(".quest button"))
-    expect tab.count(css(".toast")) == 0
-  }
-}
-
-type Meanwhile = nothing | point_at_it | focus_it | dismiss_it | open_the_scrapbook | run_the_clock
-
-test "whatever is done while the message shows, it goes with its quest, and the next one comes" {
-  set_time_limit(120s)
-  tab = open_market()
-  meanwhile = each(Meanwhile.all)
-  for _ in 0..2 {
-    slide_to_the_answer(tab)
-    expect tab.count(css(".toast")) == 1 and tab.has_text(css(".toast"), shown(tab, ".solution"))
-    match meanwhile {
-      :nothing => {}
-      :point_at_it => tab.hover(css(".toast"))
-      :focus_it => tab.focus("Dismiss")
-      :dismiss_it => tab.click(css(".toast button"))
-      :open_the_scrapbook => {
-        tab.press_in(css(".open-scrapbook"), "enter")
-        tab.click("Close")
-      }
-      :run_the_clock => tab.click(css(".run:enabled"))
-    }
-
-    tab.press_in("Next quest", "enter")
-    expect tab.count(css(".toast")) == 0
   }
 }
 

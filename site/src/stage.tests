@@ -8,6 +8,7 @@ import ./things { Thing }
 import ./visitor {
   go_to, go_to_meeting, hop_at, open_market, press_and_wait, press_middle, shown, travel_to,
 }
+import ./windows { expect_inside }
 
 with test_tabs
 
@@ -137,10 +138,7 @@ test "pressing the meeting that she's already at only closes the notes" {
 // What the camera has to show at a meeting is its thing, the others, and what's being said.
 fn expect_all_in_frame(tab: BrowserTab) {
   for frame in tab.bounding_boxes(css(".stage, .stage > svg")) {
-    for box in tab.bounding_boxes(css(".halo, .target, .speech text")) {
-      expect frame.x <= box.x and box.x + box.width <= frame.x + frame.width
-      expect frame.y <= box.y and box.y + box.height <= frame.y + frame.height
-    }
+    expect_inside(tab, ".halo, .target, .speech text", frame)
   }
 }
 
