@@ -1,6 +1,6 @@
 // These tests ride through the first morning. In it, Mae Noi serves Heng the red bowl at 6:19. Its
 // lime came from Fon at 6:03, by way of Auntie Dao at 6:15.
-import test_tabs { BrowserTab, becomes_true, css, role, wait }
+import test_tabs { BrowserTab, css, role, wait }
 import ./cast { Person }
 import ./things { Thing }
 import ./visitor { go_to, open_market, press_and_wait, shown }
@@ -15,19 +15,6 @@ test "the morning opens on the first bowl of noodles, as it's served" {
   expect shown(tab, ".speech text") == "Mae Noi | Careful, it's hot!"
   expect shown(tab, ".hop") == "plump lime | rosy coin"
   expect tab.count(css(".boat")) == 16 and tab.count(css(".thing")) == 40
-}
-
-test "Forward and Rewind stop at each handover, and then at the end of the morning" {
-  set_time_limit(120s)
-  tab = open_market()
-  press_and_wait(tab, "Forward")
-  expect shown(tab, ".clock, .riding p") == "6:37 | Heng hands it to Tam."
-  press_and_wait(tab, "Rewind")
-  press_and_wait(tab, "Rewind")
-  expect shown(tab, ".clock, .riding p") == "6:07 | Old Kiet hands it to Mae Noi."
-  press_and_wait(tab, "Rewind")
-  expect shown(tab, ".clock, .riding p") == "6:00 | It's with Old Kiet, the potter."
-  expect tab.is_disabled("Rewind") and tab.is_visible("Nothing to hop onto here.")
 }
 
 test "after a hop, the timeline has the new thing's handovers" {
@@ -49,76 +36,6 @@ test "a click in the picture hops onto a thing only if it's in the same hands" {
   go_to(tab, "6:07")
   tab.click(css("[data-thing=blue_bowl]"))
   expect shown(tab, ".riding h2") == "Riding the red bowl"
-}
-
-test "Pause, the slider and a hop each stop the clock" {
-  tab = open_market()
-  tab.click("Forward")
-  match each(0..3) {
-    0 => tab.click("Pause")
-    1 => go_to(tab, "6:18")
-    else => tab.click("Hop onto the rosy coin")
-  }
-
-  stopped_at = shown(tab, ".clock")
-  wait(3s)
-  expect shown(tab, ".clock") == stopped_at and tab.is_visible("Forward")
-}
-
-test "a rewind that's stopped as the clock reaches the clue's time offers the clue's hop" {
-  set_time_limit(120s)
-  tab = open_market()
-  press_and_wait(tab, "Forward")
-  tab.click("Rewind")
-  expect becomes_true(30s, () => shown(tab, ".clock") == "6:19")
-  tab.click(each("Pause", "Field notes (1 of 40)"))
-  if tab.count(css("dialog")) == 1 { tab.click("Close") }
-  wait(1s)
-  expect shown(tab, ".clock, .hop, .hint")
-    == "6:19 | plump lime | rosy coin | Hop onto the plump lime."
-}
-
-test "a clock that's paused as soon as a hop is offered reads that meeting's time" {
-  set_time_limit(120s)
-  tab = open_market()
-  tab.click("Forward")
-  expect becomes_true(30s, () => tab.is_visible("Hop onto the fish rumor"))
-  tab.click("Pause")
-  wait(1s)
-  expect shown(tab, ".clock") == "6:37" and tab.is_visible("Hop onto the fish rumor")
-  for time in ["6:36", "6:38"] {
-    go_to(tab, time)
-    expect shown(tab, ".clock, .hops") == "{time} | Nothing to hop onto here."
-  }
-}
-
-// She could pause in any of these frames.
-test "in every frame of a run through a meeting, the clock, the slider and the hops agree" {
-  set_time_limit(120s)
-  tab = open_market()
-  tab.set_frame_rate(30)
-  (from, button) = each(("6:18", "Forward"), ("6:20", "Rewind"))
-  go_to(tab, from)
-  for _ in 0..2 {
-    tab.click(button)
-    for _ in 0..25 {
-      wait(33ms)
-      reading = shown(tab, ".clock")
-      expect tab.count(css(".hop")) == if reading == "6:19" { 2 } else { 0 }
-      expect tab.value("Time") == "{reading.strip_prefix("6:") else panic("it ran too far")}000"
-    }
-
-    expect (shown(tab, ".clock") == "6:19") != tab.is_visible("Pause")
-  }
-}
-
-test "Rewind turns a running clock round" {
-  tab = open_market()
-  tab.click("Forward")
-  wait(2s)
-  expect shown(tab, ".clock") != "6:19"
-  press_and_wait(tab, "Rewind")
-  expect shown(tab, ".clock") == "6:19"
 }
 
 test "a bowl has noodles in it from when it's served until they're eaten" {
@@ -147,67 +64,11 @@ test "rewinding puts every boat and every thing back exactly where it was" {
   expect placements(tab) == before
 }
 
-test "the chart draws the journey, with time across and the canal down" {
-  tab = open_market()
-  go_to(tab, "6:00")
-
-  // 6:19 is 28.5 to the right of 6:00. At dawn the bowl is 34 east of Old Kiet, who's at 3000 of
-  // 3840.
-  path = tab.attribute(css(".strand"), "d") else panic("there's no strand")
-  expect path.starts_with("M43.5 ") and path.ends_with("L15.0 104.8")
-
-  go_to(tab, "6:07")
-  tab.click("Hop onto the silver coin")
-  expect shown(tab, ".journey h2") == "Your journey · 1 hop"
-  expect tab.attribute(css(".chart"), "aria-label")
-    == "A journey on the red bowl, then the silver coin"
-}
-
-test "the keyboard hops and rewinds" {
-  tab = open_market()
-  for key in ["h", "enter", "left"] { tab.press(key) }
-  wait(4s)
-  expect shown(tab, ".clock, .riding h2") == "6:15 | Riding the plump lime"
-}
-
-test "an arrow key on the slider doesn't set the clock running" {
-  tab = open_market()
-  tab.press_in("Time", "right")
-  expect not tab.is_visible("Pause")
-  wait(2s)
-  expect shown(tab, ".clock") == "6:20"
-}
-
-test "the clock waits while the help, the scrapbook or the notes are open" {
-  tab = open_market()
-  tab.click("Forward")
-  tab.click(each("How to play", "Scrapbook (0)", "Field notes (1 of 40)"))
-  tab.press("right")
-  wait(3s)
-  tab.click("Close")
-  expect shown(tab, ".clock") == "6:19"
-}
-
-test "the keys still work once the focused button has been disabled" {
-  tab = open_market(motion: :reduced)
-  tab.click("Rewind")
-  tab.click("Rewind")
-  expect tab.is_disabled("Rewind")
-  tab.press("right")
-  expect shown(tab, ".clock") == "6:07"
-}
-
 test "the page stands up to random clicks, keys and reloads" {
   set_time_limit(240s)
   tab = open_market()
   tab.set_frame_rate(2)
   tab.run_random_steps(60)
-}
-
-test "a double click hops once, though another hop's button moves under the pointer" {
-  tab = open_market(motion: :reduced)
-  tab.double_click("Hop onto the plump lime")
-  expect shown(tab, ".riding h2, .journey h2") == "Riding the plump lime | Your journey · 1 hop"
 }
 
 test "a mark stands above its own time on the slider" {

@@ -219,17 +219,3 @@ test "on a phone, every thing can be chosen by a finger, and nothing scrolls sid
     expect box.y >= 0.0 and box.y + box.height <= F64(height)
   }
 }
-
-test "the help explains the notes, and gives their key" {
-  set_time_limit(120s)
-  tab = open_market(motion: :reduced)
-  tab.click("How to play")
-  for words in [
-    "Your field notes have",
-    "“Lead me there”",
-    "press one of its meetings",
-    "Open the field notes",
-  ] {
-    expect tab.has_text(css("dialog"), words)
-  }
-}

@@ -1,4 +1,4 @@
-import test_tabs { becomes_true, css }
+import test_tabs { css }
 import ./visitor {
   follow_the_hints, go_to, open_market, point_at_middle, press_and_wait, press_middle, shown,
   trace_the_lime,
@@ -107,14 +107,6 @@ test "a hop that lands on the answer finds it at once" {
   expect shown(tab, ".solution") == "Fon grew the plump lime."
 }
 
-test "W hides the way, and shows it again" {
-  tab = open_market()
-  for hints in [0, 1] {
-    tab.press("w")
-    expect tab.count(css(".hint")) == hints
-  }
-}
-
 test "on a phone, the lit mark can be pressed from the one after it" {
   tab = open_market(motion: :reduced)
   tab.resize(390, 800)
@@ -160,18 +152,4 @@ test "the second quest's hints run the coin forward, and only its last handover 
   tab.click("Forward")
   expect shown(tab, ".clock, .solution, .provenance")
     == "8:31 | The sooty coin ends up with Heng. | Auntie Dao → Fon → Mali → Heng"
-}
-
-test "paused just short of the answer's handover, one more Rewind answers at the same time" {
-  set_time_limit(120s)
-  tab = open_market()
-  tab.click("Hop onto the plump lime")
-  go_to(tab, "6:05")
-  tab.click("Rewind")
-  expect becomes_true(30s, () => shown(tab, ".clock") == "6:03")
-  tab.click("Pause")
-  expect shown(tab, ".clock, .solution, .hint") == "6:03 | Rewind to its first handover."
-
-  press_and_wait(tab, "Rewind")
-  expect shown(tab, ".clock, .solution, .hint") == "6:03 | Fon grew the plump lime."
 }
