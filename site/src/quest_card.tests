@@ -1,8 +1,5 @@
 import test_tabs { css }
-import ./visitor {
-  follow_the_hints, go_to, open_market, point_at_middle, press_and_wait, press_middle, shown,
-  trace_the_lime,
-}
+import ./visitor { follow_the_hints, go_to, open_market, press_and_wait, shown, trace_the_lime }
 
 with test_tabs
 
@@ -105,36 +102,6 @@ test "a hop that lands on the answer finds it at once" {
   }
 
   expect shown(tab, ".solution") == "Fon grew the plump lime."
-}
-
-test "on a phone, the lit mark can be pressed from the one after it" {
-  tab = open_market(motion: :reduced)
-  tab.resize(390, 800)
-  tab.click("Hop onto the rosy coin")
-  go_to(tab, "6:25")
-  press_middle(tab, css(".hinted"))
-  expect shown(tab, ".clock") == "6:19"
-}
-
-test "nothing covers the lit button, whichever mark the clock is at" {
-  set_time_limit(240s)
-  tab = open_market(motion: :reduced)
-  tab.resize(each(360, 1280), 800)
-
-  // Each of these has two handovers within six minutes.
-  for (time, thing) in [("6:37", "fish rumor"), ("7:09", "foreign coin"), ("7:07", "yellow lime")] {
-    go_to(tab, time)
-    tab.click("Hop onto the {thing}")
-    for n in 1..=tab.count(css(".mark")) {
-      tab.press_in(css(".mark:nth-child({n})"), "enter")
-      tab.hover(css(".mark:last-child"))
-      point_at_middle(tab, css(".hinted"))
-      expect tab.count(css(".hinted:hover")) == 1
-
-      // It has to stay on top with the pointer on it, too.
-      point_at_middle(tab, css(".hinted"))
-    }
-  }
 }
 
 test "the second quest's hints run the coin forward, and only its last handover answers it" {

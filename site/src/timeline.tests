@@ -1,9 +1,12 @@
-import test_tabs { BrowserTab, css, wait }
+// The marks, their tooltips and the slider. spacing.tests has the sums that place the marks.
+import test_tabs { BrowserTab, css, role, wait }
 import ./game { first_noodles }
 import ./player { empty_book }
 import ./ride { Ride }
 import ./things { Thing }
-import ./visitor { go_to, hop_at, open_market, press_middle, shown, travel_to }
+import ./visitor {
+  go_to, hop_at, open_market, point_at_middle, press_and_wait, press_middle, shown, travel_to,
+}
 
 with test_tabs
 
@@ -117,6 +120,25 @@ test "the mark for a meeting of six things fits too" {
   }
 }
 
+test "a mark stands above its own time on the slider" {
+  tab = open_market()
+  slider = tab.bounding_box("Time")
+  mark = tab.bounding_box("Go to 7:03")
+
+  // The thumb is 20 wide, and 7:03 is 63 minutes into the 180.
+  expected = slider.x + 10.0 + (slider.width - 20.0) * 0.35
+  expect (mark.x + mark.width / 2.0).is_near(expected, 1.0)
+}
+
+test "after a hop, the timeline has the new thing's handovers" {
+  tab = open_market()
+  tab.click("Hop onto the plump lime")
+  expect tab.count(css(".mark")) == 3
+  expect tab.attribute("Go to 6:19", "data-tip") == "6:19: meets the red bowl, the rosy coin"
+  press_and_wait(tab, "Go to 6:15")
+  expect shown(tab, ".clock, .riding p") == "6:15 | Auntie Dao hands it to Mae Noi."
+}
+
 test "the last mark is a handover with nothing to hop onto, and the morning ends after it" {
   tab = open_market(motion: :reduced)
   expect tab.attribute(css(".mark:last-child"), "data-tip") == "8:57: changes hands alone"
@@ -127,6 +149,70 @@ test "the last mark is a handover with nothing to hop onto, and the morning ends
   tab.click("Forward")
   expect shown(tab, ".clock, .riding p") == "9:00 | It's with Tam, the dishwasher."
   expect tab.count(css(".speech")) == 0 and tab.is_disabled("Forward")
+}
+
+test "on a phone, the lit mark can be pressed from the one after it" {
+  tab = open_market(motion: :reduced)
+  tab.resize(390, 800)
+  tab.click("Hop onto the rosy coin")
+  go_to(tab, "6:25")
+  press_middle(tab, css(".hinted"))
+  expect shown(tab, ".clock") == "6:19"
+}
+
+test "nothing covers the lit button, whichever mark the clock is at" {
+  set_time_limit(240s)
+  tab = open_market(motion: :reduced)
+  tab.resize(each(360, 1280), 800)
+
+  // Each of these has two handovers within six minutes.
+  for (time, thing) in [("6:37", "fish rumor"), ("7:09", "foreign coin"), ("7:07", "yellow lime")] {
+    go_to(tab, time)
+    tab.click("Hop onto the {thing}")
+    for n in 1..=tab.count(css(".mark")) {
+      tab.press_in(css(".mark:nth-child({n})"), "enter")
+      tab.hover(css(".mark:last-child"))
+      point_at_middle(tab, css(".hinted"))
+      expect tab.count(css(".hinted:hover")) == 1
+
+      // It has to stay on top with the pointer on it, too.
+      point_at_middle(tab, css(".hinted"))
+    }
+  }
+}
+
+test "the slider can be grabbed after the pointer has rested on the mark above it" {
+  tab = open_market()
+  slider = tab.bounding_box("Time")
+  mark = tab.bounding_box("Go to 6:19")
+  tab.hover("Go to 6:19")
+  wait(1s)
+  expect tab.is_visible("6:19: meets the plump lime, the rosy coin")
+
+  tab.point_at("Time", mark.x + mark.width / 2.0 - slider.x, slider.height / 2.0)
+  tab.pointer_down()
+  tab.point_at("Time", slider.width / 2.0, slider.height / 2.0)
+  tab.pointer_up()
+  expect shown(tab, ".clock") == "7:30"
+}
+
+test "no mark's tooltip takes the pointer from a control" {
+  set_time_limit(240s)
+  tab = open_market()
+  tab.resize(each(360, 1280), 800)
+  for n in 1..=tab.count(css(".mark")) {
+    for control in ["Time", "Rewind", "Forward", "Hop onto the plump lime"] {
+      tab.hover(css(".mark:nth-child({n})"))
+      wait(400ms)
+      (tip, box) = (tab.bounding_box(role(:tooltip)), tab.bounding_box(control))
+
+      // This is the control's nearest point to the tooltip, inside its rounded corners.
+      x = (tip.x + tip.width / 2.0 - box.x).clamp(12.0, box.width - 12.0)
+      y = (tip.y + tip.height / 2.0 - box.y).clamp(12.0, box.height - 12.0)
+      tab.point_at(control, x, y)
+      expect tab.count(css(":is(input, .run, .hop):hover")) == 1
+    }
+  }
 }
 
 test "a screen reader is told the slider's time, and which thing the picture is seen from" {
