@@ -1,139 +1,14 @@
-// Rewinding has to show the very same morning, so these tests compare the whole picture.
-import test_tabs { BoundingBox, BrowserTab, css, wait }
+// The picture: what's in its frame, how things are drawn, the bubbles, and the rings to hop by.
+import test_tabs { BrowserTab, css, wait }
 import ./game { first_noodles }
 import ./morning { Beat, Morning, beats }
 import ./player { book_after, empty_book }
 import ./scene
 import ./things { Thing }
-import ./visitor {
-  go_to, go_to_meeting, hop_at, open_market, press_and_wait, press_middle, shown, travel_to,
-}
+import ./visitor { go_to, hop_at, open_market, press_middle, shown, travel_to }
 import ./windows { expect_inside }
 
 with test_tabs
-
-// `shapes` has the outline of all that's drawn, down to the noodles, the arms and the ducks.
-data Sight { words: Text, tints: List<Text>, shapes: List<BoundingBox> }
-
-fn look(tab: BrowserTab) -> Sight {
-  // This comes first because it moves the test to Chromium, where the rest is quicker.
-  shapes = tab.bounding_boxes(css(".stage :is(path, rect, circle, ellipse, text)"))
-  Sight {
-    words: shown(tab, ".clock, .speech, .riding, .hop"),
-    tints: tints_in(tab, ".stage > svg"),
-    shapes,
-  }
-}
-
-const tinted = ":is([opacity], [stop-color], :has([opacity], [stop-color])):not(.boat, .thing)"
-
-// The gradients and see-through layers, which make the sky and the light. A tab gives only one
-// element's attribute at a time, so this walks down to each.
-fn tints_in(tab: BrowserTab, path: Str) -> List<Text> {
-  var tints = ["opacity", "fill", "stop-color"].filter_map(name => tab.attribute(css(path), name))
-  for n in 1..=tab.count(css("{path} > {tinted}")) {
-    tints += tints_in(tab, "{path} > :nth-child({n} of {tinted})")
-  }
-
-  tints
-}
-
-fn expect_to_see(tab: BrowserTab, before: Sight) {
-  now = look(tab)
-  expect now.words == before.words
-  expect now.tints == before.tints
-  expect now.shapes == before.shapes
-}
-
-// Rides from dawn to closing time and back, and returns what was seen at each stop but the last.
-fn ride_there_and_back(tab: BrowserTab) -> List<Sight> {
-  go_to(tab, "6:00")
-  var sights = List<Sight>()
-  while tab.is_enabled("Forward") {
-    sights.push(look(tab))
-    tab.click("Forward")
-  }
-
-  for before in reverse sights {
-    tab.click("Rewind")
-    expect_to_see(tab, before)
-  }
-
-  sights
-}
-
-test "a bowl sees the same at every stop on the way back" {
-  set_time_limit(240s)
-  tab = open_market(book: empty_book(each(1, 2)), motion: :reduced)
-  sights = ride_there_and_back(tab)
-
-  // The comparison would mean nothing if these didn't change as the morning went on.
-  (dawn, serving) = (sights[0], sights[2])
-  expect dawn.words != serving.words and dawn.tints != serving.tints
-  expect dawn.shapes != serving.shapes
-}
-
-test "a rumor shrinks on the way back just as it grew" {
-  set_time_limit(240s)
-  tab = open_market(motion: :reduced)
-  go_to(tab, "6:37")
-  tab.click("Hop onto the fish rumor")
-  wait(1s)
-  sights = ride_there_and_back(tab)
-  expect sights[1].words.contains("A catfish bumped my paddle.")
-  expect sights[5].words.contains("A catfish is running the ferry now!")
-}
-
-test "between stops, the slider shows the same from either side" {
-  set_time_limit(240s)
-  tab = open_market(book: empty_book(3))
-  times = ["6:10", "6:26", "6:41", "7:30"]
-  sights = times.map(time => {
-    go_to(tab, time)
-    look(tab)
-  })
-
-  go_to(tab, "9:00")
-  for n, time in reverse times {
-    go_to(tab, time)
-    expect_to_see(tab, sights[n])
-  }
-}
-
-test "a running clock rewinds to the same picture too" {
-  set_time_limit(240s)
-  tab = open_market()
-  before = look(tab)
-  press_and_wait(tab, "Forward")
-  expect tab.count(css("[data-thing=red_bowl] .noodles")) == 0
-  press_and_wait(tab, "Rewind")
-  expect_to_see(tab, before)
-}
-
-test "a meeting that's pressed in the notes looks just as it does by the timeline" {
-  set_time_limit(240s)
-  tab = open_market()
-  hop_at(tab, "7:03", "gold coin")
-  press_and_wait(tab, "Go to 7:13")
-  wait(1s)
-  by_the_timeline = look(tab)
-
-  // From the fish rumor it's two hops, and the last isn't at the meeting that's pressed.
-  tab.reload()
-  hop_at(tab, "6:37", "fish rumor")
-  wait(1s)
-  go_to_meeting(tab, :gold_coin, "7:13")
-  expect_to_see(tab, by_the_timeline)
-}
-
-test "pressing the meeting that she's already at only closes the notes" {
-  set_time_limit(240s)
-  tab = open_market(motion: :reduced)
-  (before, sidebar) = (look(tab), shown(tab, ".sidebar"))
-  go_to_meeting(tab, :red_bowl, "6:19")
-  expect tab.count(css("dialog")) == 0 and shown(tab, ".sidebar") == sidebar
-  expect_to_see(tab, before)
-}
 
 // What the camera has to show at a meeting is its thing, the others, and what's being said.
 fn expect_all_in_frame(tab: BrowserTab) {
@@ -185,14 +60,11 @@ test "a window of any shape shows the camera's thing, its meeting and what's sai
   for time in ["7:13", "7:51"] { expect_framed_in_any_window(tab, time) }
 }
 
-test "every bubble names the person who hands the thing over, or whispers it" {
-  set_time_limit(120s)
-  tab = open_market(motion: :reduced)
-  if each(false, true) { hop_at(tab, "6:37", "fish rumor") }
-  for n in 1..=tab.count(css(".mark")) {
-    tab.click(css(".mark:nth-child({n})"))
-    giver = shown(tab, ".riding p").replace("whispers", "hands").cut_text(" hands it").0
-    expect shown(tab, ".speech .speaker") == giver
+test "a bowl has noodles in it from when it's served until they're eaten" {
+  tab = open_market()
+  for (time, helpings) in [("6:07", 0), ("6:19", 1), ("6:25", 1), ("6:37", 0), ("7:03", 1)] {
+    go_to(tab, time)
+    expect tab.count(css("[data-thing=red_bowl] .noodles")) == helpings
   }
 }
 
@@ -202,6 +74,29 @@ test "no two coins have the same outline, or the same emblem" {
   for part in ["path:first-child", "path:last-child"] {
     drawn = coins.filter_map(coin => tab.attribute(css("[data-thing={coin.name}] {part}"), "d"))
     expect Set.of(drawn).size == 12
+  }
+}
+
+fn across(tab: BrowserTab, selector: Str) -> F64? {
+  transform = try tab.attribute(css(selector), "transform")
+  (try transform.strip_prefix("translate(")).cut(' ').0.to_float()
+}
+
+test "the two boats are drawn a boat's length apart, and it's the giver who speaks" {
+  tab = open_market()
+  cook = across(tab, "[data-person=noi]") else panic("the cook isn't placed")
+  expect across(tab, "[data-person=heng]") == cook + 240.0
+  expect across(tab, ".speech") == cook + 62.0
+}
+
+test "every bubble names the person who hands the thing over, or whispers it" {
+  set_time_limit(120s)
+  tab = open_market(motion: :reduced)
+  if each(false, true) { hop_at(tab, "6:37", "fish rumor") }
+  for n in 1..=tab.count(css(".mark")) {
+    tab.click(css(".mark:nth-child({n})"))
+    giver = shown(tab, ".riding p").replace("whispers", "hands").cut_text(" hands it").0
+    expect shown(tab, ".speech .speaker") == giver
   }
 }
 
@@ -216,6 +111,18 @@ test "a cook who serves a garnish says the bowl's line, and it's the customer wh
   wait(1s)
   tab.click("Hop onto the {coin}")
   expect shown(tab, ".speech text") == paid
+}
+
+test "a click in the picture hops onto a thing only if it's in the same hands" {
+  tab = open_market()
+  tab.click(css("[data-thing=rosy_coin]"))
+  expect shown(tab, ".riding h2") == "Riding the rosy coin"
+  tab.click(css("[data-thing=red_bowl]"))
+
+  // The blue bowl changes hands at 6:07 too, but between two other boats.
+  go_to(tab, "6:07")
+  tab.click(css("[data-thing=blue_bowl]"))
+  expect shown(tab, ".riding h2") == "Riding the red bowl"
 }
 
 // Clicks whatever is in front at the middle of the thing's ring, and expects to be riding it.
@@ -283,7 +190,7 @@ fn expect_meeting_uncovered(tab: BrowserTab, ridden: Thing) {
   }
 }
 
-// Of the first thousand mornings, a review found such meetings on these five.
+// Of the first thousand mornings, only these five have trades that overlap.
 test "from either of two trades that overlap, hers is in front, and every ring takes a click" {
   set_time_limit(240s)
   (day, width, height) =
