@@ -1,3 +1,4 @@
+// What the notes show, and pressing a meeting in them. leads.tests has "Lead me there".
 import test_tabs { BrowserTab, css, wait }
 import ./cast { Person }
 import ./player { book_after, empty_book }

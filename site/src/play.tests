@@ -1,4 +1,4 @@
-// These tests hold the page to its Visit, on later mornings, and across reloads and other tabs.
+// Going on from quest to quest, and from morning to morning. These hold the page to its Visit.
 import json
 import test_tabs { BrowserTab, css, wait }
 import ./game { first_noodles }
@@ -6,10 +6,8 @@ import ./player { book_after, empty_book, solve }
 import ./quest_words
 import ./quests { Theme }
 import ./ride { Ride }
-import ./scrapbook { Scrapbook }
 import ./visitor {
-  follow_the_hints, go_to, kill_and_reopen, open_market, press_and_wait, shown, slide_to_the_answer,
-  trace_the_lime,
+  follow_the_hints, go_to, open_market, press_and_wait, shown, slide_to_the_answer, trace_the_lime,
 }
 import ./words
 
@@ -175,40 +173,4 @@ test "the next morning begins even if the scrapbook can't be saved" {
   tab.set_storage_full(true)
   tab.click("Begin the next morning")
   expect_opening_of(tab, 2)
-}
-
-test "tabs that answer different quests each add a postcard, even if one was asleep" {
-  tab = open_market()
-  var elsewhere = Scrapbook()
-  elsewhere.paste(book_after(1, 2).postcards[1])
-  tab.store(:local, "scrapbook", json.encode(elsewhere), is_heard: each(true, false))
-  trace_the_lime(tab)
-  tab.click("Next quest")
-  expect shown(tab, ".quest h2") == "Who made the bowl?"
-  tab.reload()
-  tab.click("Scrapbook (2)")
-  expect shown(tab, ".postcard .solution")
-    == "The sooty coin ends up with Heng. | Fon grew the plump lime."
-}
-
-type Interruption = nothing | reload | kill
-
-test "each postcard and each new morning is kept, however the visits end" {
-  set_time_limit(240s)
-  tab = open_market(book: book_after(1, 5))
-  for (kept, interruption) in [
-    ("Morning 1 | Scrapbook (6)", each(Interruption.all)),
-    ("Morning 2 · Quest 1 of 6 | Scrapbook (6)", each(Interruption.all)),
-    ("Morning 2 · Quest 2 of 6 | Scrapbook (7)", each(Interruption.all)),
-  ] {
-    if tab.count(css(".quest")) == 1 { slide_to_the_answer(tab) }
-    tab.click(css(".quest button, .farewell button"))
-    match interruption {
-      :nothing => {}
-      :reload => tab.reload()
-      :kill => kill_and_reopen(tab)
-    }
-
-    expect shown(tab, ".quest .eyebrow, .farewell .eyebrow, .open-scrapbook") == kept
-  }
 }

@@ -1,3 +1,4 @@
+// The quests' clues, hints and answers.
 import test_tabs { css }
 import ./visitor { follow_the_hints, go_to, open_market, press_and_wait, shown, trace_the_lime }
 

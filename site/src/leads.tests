@@ -1,4 +1,4 @@
-// These tests follow leads.
+// Following a lead, from "Lead me there" until it ends.
 import test_tabs { BrowserTab, css, wait }
 import ./player { book_after }
 import ./visitor {

@@ -1,5 +1,8 @@
+// What counts as ridden, how the notes are saved, and the seals that they earn.
+import json
 import test_tabs { BrowserTab, css, wait }
 import ./journeys { Strand }
+import ./logbook { Logbook }
 import ./player { book_after, empty_book }
 import ./postcards { Postcard }
 import ./scrapbook { Scrapbook }
@@ -14,9 +17,9 @@ fn count(tab: BrowserTab) -> Text { shown(tab, ".open-notes") }
 fn seals_in(tab: BrowserTab) -> Text {
   tab.press_in(css(".open-scrapbook"), "enter")
   wait(1s)
-  seals = shown(tab, ".seal")
+  earned = shown(tab, ".seal")
   tab.press("escape")
-  seals
+  earned
 }
 
 test "two tabs' notes add up, and outlast a reload and a killed browser" {
