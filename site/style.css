@@ -7,10 +7,14 @@
   --font-size: 15px;
   --paper: #fff9ea;
   --kraft: #f3e4c3;
+  --twine: #d9c49c;
   --ink: #3b2417;
   --faded-ink: #735a44;
   --gold: #f5c02c;
+  --hint-yellow: #ffe9a0;
   --canal: #24796f;
+  --pale-canal: #e6f5ef;
+  --portrait-backdrop: #a9dacb;
   --chili: #b93f28;
 }
 
@@ -73,7 +77,16 @@ h3 {
   text-transform: uppercase;
 }
 
-/* This is the button to press next, while the way is being shown. */
+/* This says what to do next, on the quest's card or a lead's. */
+.hint {
+  margin: 0;
+  padding: 8px 10px;
+  border-radius: 6px;
+  background: var(--hint-yellow);
+  font-weight: 600;
+}
+
+/* This is the button to press next, whether it's lit by "Show the way" or by a lead. */
 .market .hinted {
   z-index: 1;
   box-shadow: 0 0 0 4px var(--gold);

@@ -30,14 +30,14 @@
   width: min(42px, 16%);
   aspect-ratio: 1;
   overflow: hidden;
-  border: 2px dashed #d9c49c;
+  border: 2px dashed var(--twine);
   border-radius: 50%;
   color: var(--faded-ink);
 }
 
 .earned {
   border: 2px solid var(--gold);
-  background: #a9dacb;
+  background: var(--portrait-backdrop);
 }
 
 .seals {

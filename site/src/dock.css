@@ -68,7 +68,7 @@ p {
 
 .hop:hover {
   border-style: solid;
-  background: #e6f5ef;
+  background: var(--pale-canal);
 }
 
 .transport {

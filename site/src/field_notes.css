@@ -151,7 +151,7 @@ time {
 .way {
   padding: 4px 8px;
   border-radius: 6px;
-  background: #e6f5ef;
+  background: var(--pale-canal);
 }
 
 .meetings {
@@ -176,7 +176,7 @@ time {
 }
 
 .go:hover:enabled {
-  background: #e6f5ef;
+  background: var(--pale-canal);
 }
 
 .go > :global(svg) {

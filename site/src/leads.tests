@@ -15,7 +15,7 @@ test "a lead lights each button in turn, and goes on past an answer" {
   tab = open_market(motion: :reduced)
   tab.click("Hop onto the plump lime")
   ask_for_a_lead(tab, :sooty_coin)
-  expect tab.count(css("dialog, .hint")) == 0 and not tab.is_checked("Show the way")
+  expect tab.count(css("dialog, .quest .hint")) == 0 and not tab.is_checked("Show the way")
   expect shown(tab, ".clock, .riding h2") == "6:19 | Riding the plump lime"
   expect shown(tab, ".lead > *")
     == "Leading to the sooty coin: 1 hop | Stop | Go to 6:03, to meet the sooty coin."
@@ -55,7 +55,7 @@ test "Show the way takes a lead's place" {
   expect shown(tab, ".way > li") == "7:13 gold coin | 7:03 dried chili"
   tab.click("Lead me there")
   expect lit(tab) == "Go to 7:13"
-    and shown(tab, ".lead h2, .hint") == "Leading to the dried chili: 2 hops"
+    and shown(tab, ".lead h2, .quest .hint") == "Leading to the dried chili: 2 hops"
   tab.click("Show the way")
   expect tab.count(css(".lead")) == 0 and tab.count(css(".hint")) == 1 and lit(tab) == for_the_quest
   tab.click("Show the way")

@@ -41,7 +41,7 @@ h2 {
   width: 72px;
   height: 72px;
   border-radius: 50%;
-  background: #a9dacb;
+  background: var(--portrait-backdrop);
 }
 
 .overheard,
@@ -59,18 +59,11 @@ h2 {
   align-items: center;
   justify-content: space-between;
   padding-top: 10px;
-  border-top: 1px dashed #d9c49c;
+  border-top: 1px dashed var(--twine);
 }
 
 .progress strong {
   color: var(--canal);
-}
-
-.hint {
-  padding: 8px 10px;
-  border-radius: 6px;
-  background: #ffe9a0;
-  font-weight: 600;
 }
 
 @media (orientation: landscape) and (width >= 667px) and ((width < 860px) or (height < 520px)) {

@@ -25,13 +25,9 @@
   line-height: 1.15;
 }
 
-.next-step {
+.lead .hint {
   grid-column: 1 / -1;
-  margin: 0;
-  padding: 0.4em 10px;
-  border-radius: 6px;
-  background: #ffe9a0;
-  font-weight: 600;
+  padding-block: 0.4em;
 }
 
 .farewell {

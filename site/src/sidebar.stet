@@ -23,7 +23,7 @@ view Lead() {
   <section class="paper lead" id={Landmark.lead.name} aria-live="polite" tabindex="-1">
     <h2>"Leading to the {destination.title}: {way.size.with_noun("hop", "hops")}"</h2>
     <button class="small" on.click={play.stop_leading()}>"Stop"</button>
-    if play.hint is some(step) { <p class="next-step">{quest_words.hint(step)}</p> }
+    if play.hint is some(step) { <p class="hint">{quest_words.hint(step)}</p> }
   </section>
 }
 

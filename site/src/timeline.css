@@ -27,7 +27,7 @@
   width: var(--width);
   min-height: 20px;
   padding: 1px;
-  border: 2px solid #d9c49c;
+  border: 2px solid var(--twine);
   border-radius: 14px;
   background: #fff;
 }
@@ -53,7 +53,7 @@
 }
 
 .mark.hinted {
-  background: #ffe9a0;
+  background: var(--hint-yellow);
 }
 
 /* The stems reach down onto the slider. */
