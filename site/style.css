@@ -126,28 +126,6 @@ h3 {
   pointer-events: none;
 }
 
-/* "Found out!" lies over the title, short of the help button. While the whole picture is in sight,
-   nothing there can be pressed. An open dialog has it at the bottom instead, away from Close. */
-.toasts:not(dialog *) {
-  --help-button: 60px;
-  --toasts-inset: 4px var(--help-button) auto auto;
-  width: calc(var(--column) - var(--help-button) - 4px);
-}
-
-.toast {
-  gap: 2px;
-  min-height: 56px;
-  margin: 0;
-  padding: 4px 2px 4px 8px;
-  font-size: 0.875rem;
-  line-height: 1.2;
-}
-
-/* "Found out!" has a blank button only so that it can be taken back (see found_out.stet). */
-.toast button:empty {
-  display: none;
-}
-
 .thing-badge {
   flex: none;
   width: var(--badge-size, 26px);
@@ -172,20 +150,6 @@ h3 {
   .masthead p {
     display: none;
   }
-
-  /* This is room for five lines of "Found out!". It's kept for as long as the answer shows, so
-     that no button moves when the message goes. */
-  .market:has(.solved) .masthead {
-    min-height: 5.5rem;
-  }
-
-  .toasts:not(dialog *) {
-    --help-button: 50px;
-  }
-
-  .toast {
-    font-size: 0.75rem;
-  }
 }
 
 @media (width < 667px) or (orientation: portrait) {
@@ -194,5 +158,49 @@ h3 {
     grid-template: "masthead" auto "stage" max(36svh, 45vw, 250px) "dock" auto "sidebar" 1fr / minmax(0, 1fr);
     height: auto;
     min-height: 100dvh;
+  }
+}
+
+/* All that follows is for "Found out!", which is a toast (see found_out.stet).
+
+   It lies over the title, short of the help button. While the whole picture is in sight, nothing
+   there can be pressed. An open dialog has it at the bottom instead, away from Close. */
+.toasts:not(dialog *) {
+  --edge-gap: 4px;
+  /* The help button is 44px wide on a touch screen. Add the masthead's 12px of padding, and a gap. */
+  --room-for-help: calc(44px + 12px + var(--edge-gap));
+  --toasts-inset: var(--edge-gap) var(--room-for-help) auto auto;
+  width: calc(var(--column) - var(--room-for-help) - var(--edge-gap));
+}
+
+.toast {
+  gap: 2px;
+  /* Even a short message hides the whole title, whose row is a 44px button below 12px of padding. */
+  min-height: calc(12px + 44px);
+  margin: 0;
+  padding: 4px 2px 4px 8px;
+  font-size: 0.875rem;
+  line-height: 1.2;
+}
+
+/* Its blank button is there only so that it can be taken back. */
+.toast button:empty {
+  display: none;
+}
+
+@media (orientation: landscape) and (width >= 667px) and ((width < 860px) or (height < 520px)) {
+  /* A sideways phone's masthead has only 4px of padding, and can spare only half the gap. */
+  .toasts:not(dialog *) {
+    --room-for-help: calc(44px + 4px + var(--edge-gap) / 2);
+  }
+
+  .toast {
+    font-size: 0.75rem;
+  }
+
+  /* The longest message takes five lines of 0.9rem, and a rem more for its padding and its gaps.
+     That room is kept for as long as the answer shows, so that no button moves when it goes. */
+  .market:has(.solved) .masthead {
+    min-height: calc(5 * 0.9rem + 1rem);
   }
 }
