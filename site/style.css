@@ -167,7 +167,7 @@ h3 {
    there can be pressed. An open dialog has it at the bottom instead, away from Close. */
 .toasts:not(dialog *) {
   --edge-gap: 4px;
-  /* The help button is 44px wide on a touch screen. Add the masthead's 12px of padding, and a gap. */
+  /* On a touch screen the help button is 44px wide, beside 12px of the masthead's padding. */
   --room-for-help: calc(44px + 12px + var(--edge-gap));
   --toasts-inset: var(--edge-gap) var(--room-for-help) auto auto;
   width: calc(var(--column) - var(--room-for-help) - var(--edge-gap));
@@ -175,7 +175,7 @@ h3 {
 
 .toast {
   gap: 2px;
-  /* Even a short message hides the whole title, whose row is a 44px button below 12px of padding. */
+  /* This is the title's row, with that button and padding, so a short message hides it all too. */
   min-height: calc(12px + 44px);
   margin: 0;
   padding: 4px 2px 4px 8px;
